@@ -3,8 +3,14 @@
 
 pub module
 
+import ./period
 import ./rating
 
 pub type Rating = rating.Rating
 pub type Strength = rating.Strength
 pub type Uncertainty = rating.Uncertainty
+
+pub type Period<Id: Key + Copy + Owned> = period.Period<Id>
+pub type Outcome = period.Outcome
+pub type Tally = period.Tally
+pub type SameContestant = period.SameContestant
