@@ -1,0 +1,99 @@
+// Works out one contestant's new rating from a period's results.
+//
+// The model is Glicko's, and for a few games so are the answers, to within a few points. It differs
+// in two ways, because Glicko's formula overshoots by thousands of points when a period is busy:
+// - Glicko takes one Newton step toward the most likely strength. We go on until we reach it.
+// - Glicko counts rematches as independent. We discount them (see `rematch_weight`).
+import ./period { Tally }
+import ./rating { Rating, Uncertainty, log_odds_slope, probability }
+
+// All of a contestant's results against one opponent, and the rating that the opponent began with.
+pub data Meeting { opponent: Rating, tally: Tally }
+
+// A meeting in the form that the search needs. `won` and `lost` are weighted counts of games, and a
+// draw adds half to each.
+type Evidence { lead: F64, slope: F64, won: F64, lost: F64 }
+
+// Results never take the uncertainty below `floor`, and leave one that's already below it alone.
+pub fn judged(before: Rating, meetings: [Meeting], floor: Uncertainty) -> Rating {
+  // Floats that are added in another order can round differently, and would break a true tie.
+  evidence = meetings.sorted_by(sort_key).map(meeting => evidence_of(meeting, before))
+  variance = before.uncertainty * before.uncertainty
+  shift = likeliest_shift(evidence, variance)
+  narrowed = before.uncertainty / (1.0 + variance * fit_at(shift, evidence).information).sqrt()
+  Rating {
+    strength: before.strength + shift,
+    uncertainty: min(before.uncertainty, max(narrowed, floor)),
+  }
+}
+
+fn sort_key(meeting: Meeting) -> (F64, F64, Int, Int, Int) {
+  Meeting { opponent, tally } = meeting
+  (opponent.strength, opponent.uncertainty, tally.wins, tally.losses, tally.draws)
+}
+
+fn evidence_of(meeting: Meeting, own: Rating) -> Evidence {
+  Meeting { opponent, tally } = meeting
+  slope = log_odds_slope(opponent.uncertainty)
+  weight = rematch_weight(tally.wins + tally.losses + tally.draws, slope * opponent.uncertainty)
+  Evidence {
+    lead: own.strength - opponent.strength,
+    slope,
+    won: weight * (F64(tally.wins) + F64(tally.draws) / 2.0),
+    lost: weight * (F64(tally.losses) + F64(tally.draws) / 2.0),
+  }
+}
+
+// What each of several games against one opponent counts for. They all share the error in that
+// opponent's rating, whose size in log odds is `spread`, so however many there are, they can't
+// place a contestant more exactly than the opponent is placed. Without this, two rivals would each
+// move by the whole gap between them, and so double it.
+fn rematch_weight(games: Int, spread: F64) -> F64 {
+  if games <= 1 { return 1.0 }
+
+  // This is the correlation in an even match, where it's highest.
+  correlation = spread * spread / 4.0
+  1.0 / (1.0 + F64(games - 1) * correlation)
+}
+
+// How the results fit a strength. `pull` is the slope of their log-likelihood, which is positive if
+// they were better than expected, and `information` is how fast the pull falls as strength rises.
+type Fit { pull: F64, information: F64 }
+
+fn fit_at(shift: F64, evidence: [Evidence]) -> Fit {
+  var pull = 0.0, information = 0.0
+  for item in evidence {
+    log_odds = item.slope * (item.lead + shift)
+    win = probability(log_odds)
+    loss = probability(-log_odds)
+    pull += item.slope * (item.won * loss - item.lost * win)
+    information += item.slope * item.slope * (item.won + item.lost) * win * loss
+  }
+
+  Fit { pull, information }
+}
+
+// Newton's method nearly always ends within a few steps, but it can cycle or crawl. The steps after
+// these only halve the range, and there are enough to close the widest one, of under 1e28 points.
+const newton_steps = 12
+const max_steps = 150
+
+// Finds the change of strength at which the pull of the results balances that of the old rating,
+// which is where `shift == variance * pull`.
+fn likeliest_shift(evidence: [Evidence], variance: F64) -> F64 {
+  var shift = 0.0, fit = fit_at(0.0, evidence)
+
+  // The pull only weakens as the strength follows it, so the answer is between these.
+  var low = min(0.0, variance * fit.pull), high = max(0.0, variance * fit.pull)
+  for step in 0..max_steps {
+    correction = (variance * fit.pull - shift) / (1.0 + variance * fit.information)
+    if correction.abs() <= 1e-9 { break }
+    if correction > 0.0 { low = shift } else { high = shift }
+
+    guess = shift + correction
+    shift = if step < newton_steps and low <= guess <= high { guess } else { (low + high) / 2.0 }
+    fit = fit_at(shift, evidence)
+  }
+
+  shift
+}

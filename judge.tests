@@ -1,0 +1,160 @@
+import math { pi }
+
+const newcomer = Rating { strength: 1500.0, uncertainty: 350.0 }
+
+fn against(strength: F64, uncertainty: Uncertainty, tally: Tally) -> Meeting {
+  Meeting { opponent: Rating { strength, uncertainty }, tally }
+}
+
+// How far one meeting moves a contestant who is rated 1500, give or take 100.
+fn moved_by(meeting: Meeting) -> F64 {
+  judged(Rating { strength: 1500.0, uncertainty: 100.0 }, [meeting], 0.0).strength - 1500.0
+}
+
+// The example is from Mark Glickman's paper "The Glicko system", which gets 1464 and 151.4.
+test "a few games give nearly what Glicko does" {
+  after = judged(
+    Rating { strength: 1500.0, uncertainty: 200.0 },
+    [
+      against(1400.0, 30.0, Tally { wins: 1 }),
+      against(1550.0, 100.0, Tally { losses: 1 }),
+      against(1700.0, 300.0, Tally { losses: 1 }),
+    ],
+    0.0,
+  )
+  expect after.strength.is_near(1464.0, 0.5) and after.uncertainty.is_near(151.4, 0.5)
+}
+
+type Gap = Int where 10 <= it <= 1000
+type Doubt = Int where 0 <= it <= 350
+
+test "a more surprising result moves a rating more" (gap: Gap, doubt: Doubt) {
+  (up, down, unsure) = (1500.0 + F64(gap), 1500.0 - F64(gap), F64(doubt))
+  (win, loss) = (Tally { wins: 1 }, Tally { losses: 1 })
+  expect moved_by(against(up, unsure, win)) > moved_by(against(down, unsure, win)) > 0.0
+  expect moved_by(against(down, unsure, loss)) < moved_by(against(up, unsure, loss)) < 0.0
+}
+
+test "an upset moves a rating more if the opponent is better known" (gap: Gap, doubt: Doubt) {
+  (up, down, known, unknown) = (1500.0 + F64(gap), 1500.0 - F64(gap), F64(doubt), F64(doubt + 10))
+  (win, loss) = (Tally { wins: 1 }, Tally { losses: 1 })
+  expect moved_by(against(up, known, win)) > moved_by(against(up, unknown, win))
+  expect moved_by(against(down, known, loss)) < moved_by(against(down, unknown, loss))
+}
+
+test "a draw moves a rating toward the opponent's" {
+  expect moved_by(against(1700.0, 50.0, Tally { draws: 1 })) > 0.0
+  expect moved_by(against(1500.0, 50.0, Tally { draws: 1 })) == 0.0
+  expect moved_by(against(1300.0, 50.0, Tally { draws: 1 })) < 0.0
+}
+
+// Glicko's formula would rate this newcomer above 25,000.
+test "splitting 1,000 games with masters makes a newcomer a master, and no more" {
+  meetings = List.filled(500, against(2500.0, 30.0, Tally { wins: 1, losses: 1 }))
+  expect judged(newcomer, meetings, 0.0).strength.is_near(2500.0, 5.0)
+}
+
+// Glicko's formula would give the winner a chance of 95%.
+test "winning three in four of many rematches gives a chance of about three in four" {
+  games = each(100, 1000, 1_000_000)
+  winner = judged(
+    newcomer,
+    [against(1500.0, 350.0, Tally { wins: games * 3 / 4, losses: games / 4 })],
+    0.0,
+  )
+  loser = judged(
+    newcomer,
+    [against(1500.0, 350.0, Tally { wins: games / 4, losses: games * 3 / 4 })],
+    0.0,
+  )
+  expect winner.win_probability(loser).is_near(0.75, 0.03)
+}
+
+test "uncertainty stops at the floor, and one that's below it stays" {
+  meetings = [against(1500.0, 0.0, Tally { draws: 100_000 })]
+  expect judged(newcomer, meetings, 30.0).uncertainty == 30.0
+  expect judged(Rating { strength: 1500.0, uncertainty: 10.0 }, meetings, 30.0).uncertainty == 10.0
+}
+
+test "a rating with no uncertainty doesn't move" (meetings: List<Meeting>) {
+  anchor = Rating { strength: 2000.0, uncertainty: 0.0 }
+  expect judged(anchor, meetings, 30.0) == anchor
+}
+
+test "only winning never costs strength, and only losing never adds any" (
+  before: Rating,
+  opponents: List<(Rating, Size)>,
+) {
+  won = opponents.map(((opponent, wins)) => Meeting { opponent, tally: Tally { wins } })
+  lost = opponents.map(((opponent, losses)) => Meeting { opponent, tally: Tally { losses } })
+  expect judged(before, lost, 0.0).strength <= before.strength <= judged(before, won, 0.0).strength
+}
+
+test "the order of the meetings doesn't change a bit" (before: Rating, meetings: List<Meeting>) {
+  expect judged(before, meetings, 0.0) == judged(before, meetings.reversed(), 0.0)
+}
+
+// The model in the notation of Glickman's paper, solved by nothing but bisection.
+fn plain_judged(before: Rating, meetings: [Meeting]) -> Rating {
+  var low = -1e30, high = 1e30
+  for _ in 0..200 {
+    middle = (low + high) / 2.0
+    (surprise, _) = plain_sums(middle, meetings)
+    if before.uncertainty.powi(2) * surprise > middle - before.strength {
+      low = middle
+    } else {
+      high = middle
+    }
+  }
+
+  (_, precision) = plain_sums(low, meetings)
+  Rating {
+    strength: low,
+    uncertainty: (1.0 / (1.0 / before.uncertainty.powi(2) + precision)).sqrt(),
+  }
+}
+
+fn plain_sums(strength: F64, meetings: [Meeting]) -> (F64, F64) {
+  q = F64(10).ln() / 400.0
+  var surprise = 0.0, precision = 0.0
+  for meeting in meetings {
+    Meeting { opponent, tally } = meeting
+    games = F64(tally.wins + tally.losses + tally.draws)
+    if games == 0.0 { continue }
+    g = 1.0 / (1.0 + 3.0 * (q * opponent.uncertainty / pi).powi(2)).sqrt()
+    expected = 1.0 / (1.0 + F64(10).pow(-g * (strength - opponent.strength) / 400.0))
+    counted = games / (1.0 + (games - 1.0) * (q * g * opponent.uncertainty / 2.0).powi(2))
+    score = (F64(tally.wins) + 0.5 * F64(tally.draws)) / games
+    surprise += q * g * counted * (score - expected)
+    precision += (q * g).powi(2) * counted * expected * (1.0 - expected)
+  }
+
+  (surprise, precision)
+}
+
+type Points = Int where -5000 <= it <= 5000
+type Spread = Int where 0 <= it <= 2000
+
+test "the search finds what plain bisection does" (
+  own: (Points, Spread),
+  games: List<(Points, Spread, u16, u8, u8)>,
+) {
+  before = Rating { strength: F64(own.0), uncertainty: F64(own.1) }
+  meetings = games.map(
+    ((points, spread, wins, losses, draws)) => against(F64(points), F64(spread), Tally {
+      wins,
+      losses,
+      draws,
+    })
+  )
+  found = judged(before, meetings, 0.0)
+  plain = plain_judged(before, meetings)
+  expect found.strength.is_near(plain.strength, 1e-6)
+  expect found.uncertainty.is_near(plain.uncertainty, 1e-6)
+}
+
+test "the search ends in the right place from the widest range" {
+  most = Tally { wins: 1 << 56, losses: 1 << 56 }
+  before = Rating { strength: each(-1e6, 0.0, 1e6), uncertainty: 1e6 }
+  expect judged(before, [against(2500.0, 0.0, most)], 0.0).strength.is_near(2500.0, 1e-6)
+}
