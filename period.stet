@@ -9,7 +9,7 @@ pub type Outcome = beat | lost_to | drew_with
 pub data Tally { wins: Size = 0, losses: Size = 0, draws: Size = 0 }
 
 // Each result is counted twice, once under each contestant and then under that one's opponent.
-pub type Period<Id: Key + Copy + Owned> { tallies: Map<Id, Map<Id, Tally>> }
+pub type Period<Id: Key + Copy + Owned> { internal readonly tallies: Map<Id, Map<Id, Tally>> }
 
 // A result against oneself says nothing about strength, and usually means that ids were mixed up.
 pub data SameContestant {}

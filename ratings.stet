@@ -3,8 +3,13 @@
 
 pub module
 
+import ./ladder
 import ./period
 import ./rating
+import ./settings
+
+pub type Ladder<Id: Key + Copy + Owned> = ladder.Ladder<Id>
+pub type Settings = settings.Settings
 
 pub type Rating = rating.Rating
 pub type Strength = rating.Strength

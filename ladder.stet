@@ -1,0 +1,71 @@
+// Keeps a rating for each contestant, and updates them all a period at a time.
+import ./judge { Meeting, judged }
+import ./period { Period }
+import ./rating { Rating }
+import ./settings { Settings }
+
+pub type Ladder<Id: Key + Copy + Owned> {
+  pub readonly settings: Settings,
+  ratings: Map<Id, Rating>,
+}
+
+pub fn Ladder.new(settings: Settings = Settings {}) -> Ladder<Id> {
+  Ladder { settings, ratings: Map() }
+}
+
+// Everyone on the ladder.
+pub fn Ladder.contestants(self) -> List<Id> { @ratings.keys() }
+
+// Whether a contestant has played or been given a rating, and hasn't been removed since.
+pub fn Ladder.has(self, contestant: Id) -> Bool { @ratings.has(contestant) }
+
+// A contestant's rating. Anyone who isn't on the ladder has a newcomer's.
+pub fn Ladder.rating(self, contestant: Id) -> Rating {
+  @ratings.get(contestant) else @settings.newcomer
+}
+
+// Adds a contestant or replaces their rating, such as with one that they earned elsewhere. Results
+// don't move a rating whose uncertainty is 0.
+pub fn Ladder.set_rating(edit self, contestant: Id, rating: Rating) {
+  @ratings[contestant] = rating
+}
+
+// Forgets a contestant, and returns the rating that they had. Nobody else's changes.
+pub fn Ladder.remove(edit self, contestant: Id) -> ignorable Rating? {
+  @ratings.swap_remove(contestant)
+}
+
+// The chance that the contestant beats the opponent, where a draw counts as half a win.
+pub fn Ladder.win_probability(self, contestant: Id, opponent: Id) -> F64 {
+  @rating(contestant).win_probability(@rating(opponent))
+}
+
+// Folds in one period. Contestants who are new join the ladder, and those who have no result in it
+// become more uncertain. The ladder doesn't remember periods, so rate each one only once.
+pub fn Ladder.rate(edit self, period: Period<Id>) {
+  // Nothing changes until everyone has been judged, so all of them meet the ratings from before.
+  var played = Map<Id, Rating>()
+  for contestant, opponents in period.tallies {
+    meetings = opponents.map((opponent, tally) => Meeting { opponent: @rating(opponent), tally })
+    played[contestant] = judged(@rating(contestant), meetings, @settings.min_uncertainty)
+  }
+
+  // This ages those who played too, but their ratings are then replaced.
+  @skip(1)
+  for contestant, rating in played { @ratings[contestant] = rating }
+}
+
+// Lets some periods pass in which nobody played.
+pub fn Ladder.skip(edit self, periods: Size) {
+  for _, edit rating in @ratings { rating = after_absence(rating, periods, @settings) }
+}
+
+fn after_absence(rating: Rating, periods: Size, settings: Settings) -> Rating {
+  grown = rating.uncertainty.hypot(settings.drift * F64(periods).sqrt())
+
+  // A rating that was set to be more uncertain than a newcomer's stays as it is.
+  Rating {
+    ..rating,
+    uncertainty: max(rating.uncertainty, min(grown, settings.newcomer.uncertainty)),
+  }
+}

@@ -1,0 +1,116 @@
+// Tests the ladder as a user of the package sees it.
+import ratings { Ladder, Outcome, Period, Rating, Settings }
+
+type Player = ann | bo | cy | di | ed
+type Results = List<(Player, Outcome, Player)>
+
+fn period_of(results: Results) -> Period<Player> {
+  var period = Period<Player>.new()
+  for (first, outcome, second) in results {
+    if first != second { period.add(first, outcome, second) }
+  }
+
+  period
+}
+
+fn ladder_after(history: [Results]) -> Ladder<Player> {
+  var ladder = Ladder<Player>.new()
+  for results in history { ladder.rate(period_of(results)) }
+  ladder
+}
+
+test "one win moves two newcomers apart, and makes both more certain" {
+  ladder = ladder_after([[(:ann, :beat, :bo)]])
+  expect ladder.contestants() == [:ann, :bo]
+  expect ladder.rating(:ann).strength.is_near(1664.0, 1.0)
+  expect ladder.rating(:bo).strength.is_near(1336.0, 1.0)
+  expect ladder.rating(:ann).uncertainty.is_near(294.0, 1.0)
+  expect ladder.win_probability(:ann, :bo) > ladder.win_probability(:ann, :cy) > 0.5
+}
+
+test "a stranger is rated as a newcomer, and doesn't join by being asked about" {
+  ladder = Ladder<Player>.new()
+  expect ladder.rating(:ann) == Rating { strength: 1500.0, uncertainty: 350.0 }
+  expect ladder.win_probability(:ann, :bo) == 0.5 and not ladder.has(:ann)
+}
+
+test "a contestant who is removed comes back as a newcomer" {
+  var ladder = ladder_after([[(:ann, :beat, :bo)]])
+  (ann, bo) = (ladder.rating(:ann), ladder.rating(:bo))
+  expect ladder.remove(:ann) == ann and ladder.remove(:ann) is none
+  expect ladder.rating(:ann) == ladder.settings.newcomer and ladder.rating(:bo) == bo
+}
+
+test "the order of a period's results doesn't change a bit" (
+  history: List<Results>,
+  results: Results,
+) {
+  forward = ladder_after(history + [results])
+  backward = ladder_after(history + [results.reversed()])
+  expect Player.all.all(player => forward.rating(player) == backward.rating(player))
+}
+
+test "an opponent's other results in the period don't count" (
+  history: List<Results>,
+  results: Results,
+  player: Player,
+) {
+  own = results.filter(((first, _, second)) => first == player or second == player)
+  expect ladder_after(history + [results]).rating(player)
+    == ladder_after(history + [own]).rating(player)
+}
+
+test "each period keeps the rules" (seeds: List<(Player, Rating)>, history: List<Results>) {
+  var ladder = Ladder<Player>.new()
+  for (player, rating) in seeds { ladder.set_rating(player, rating) }
+  for results in history {
+    period = period_of(results)
+    earlier = copy ladder
+    ladder.rate(period)
+    for player in Player.all {
+      (before, after, tally) = (earlier.rating(player), ladder.rating(player), period.tally(player))
+      has_played = tally.wins + tally.losses + tally.draws > 0
+      expect ladder.has(player) == (earlier.has(player) or has_played)
+      if tally.losses + tally.draws == 0 { expect after.strength >= before.strength }
+      if tally.wins + tally.draws == 0 { expect after.strength <= before.strength }
+      expect if has_played {
+        after.uncertainty <= before.uncertainty
+      } else {
+        after.uncertainty >= before.uncertainty
+      }
+    }
+  }
+}
+
+test "absence adds the drift's variance in each period, up to a newcomer's" {
+  var ladder = Ladder<Player>.new(Settings { drift: 40.0 })
+  ladder.set_rating(:ann, Rating { strength: 1800.0, uncertainty: 30.0 })
+  ladder.rate(period_of([(:bo, :beat, :cy)]))
+  expect ladder.rating(:ann) == Rating { strength: 1800.0, uncertainty: 50.0 }
+  ladder.skip(0)
+  expect ladder.rating(:ann) == Rating { strength: 1800.0, uncertainty: 50.0 }
+  ladder.skip(9)
+  expect ladder.rating(:ann) == Rating { strength: 1800.0, uncertainty: 130.0 }
+  ladder.skip(1 << 56)
+  expect ladder.rating(:ann) == Rating { strength: 1800.0, uncertainty: 350.0 }
+}
+
+test "a regular's uncertainty settles at the floor" {
+  var ladder = Ladder<Player>.new(Settings { min_uncertainty: 60.0 })
+  for _ in 0..100 { ladder.rate(period_of([(:ann, :drew_with, :bo)])) }
+  expect ladder.rating(:ann) == Rating { strength: 1500.0, uncertainty: 60.0 }
+}
+
+// Glicko's formula swings further each period here, since both sides correct the whole error.
+test "two rivals with busy periods settle at their true odds" {
+  results = List.filled(3000, (Player.ann, Outcome.beat, Player.bo))
+    + List.filled(1000, (Player.bo, Outcome.beat, Player.ann))
+  period = period_of(results)
+  var ladder = Ladder<Player>.new()
+  for _ in 0..50 {
+    ladder.rate(period)
+    expect ladder.win_probability(:ann, :bo).is_near(0.75, 0.03)
+  }
+
+  expect ladder.win_probability(:ann, :bo).is_near(0.75, 0.002)
+}
