@@ -9,11 +9,17 @@ pub type Ladder<Id: Key + Copy + Owned> {
   ratings: Map<Id, Rating>,
 }
 
+pub data Standing<Id: Owned> { contestant: Id, rating: Rating, cautious_strength: F64 }
+
+// Each list has the highest cautious strength first, and ties in the order of `contestants`.
+pub data Ranking<Id: Owned> { established: List<Standing<Id>>, provisional: List<Standing<Id>> }
+
 pub fn Ladder.new(settings: Settings = Settings {}) -> Ladder<Id> {
   Ladder { settings, ratings: Map() }
 }
 
-// Everyone on the ladder.
+// Everyone on the ladder, in the order that they joined, except that `remove` moves the last
+// contestant into the gap.
 pub fn Ladder.contestants(self) -> List<Id> { @ratings.keys() }
 
 // Whether a contestant has played or been given a rating, and hasn't been removed since.
@@ -38,6 +44,26 @@ pub fn Ladder.remove(edit self, contestant: Id) -> ignorable Rating? {
 // The chance that the contestant beats the opponent, where a draw counts as half a win.
 pub fn Ladder.win_probability(self, contestant: Id, opponent: Id) -> F64 {
   @rating(contestant).win_probability(@rating(opponent))
+}
+
+// Whether too little is known to rank a contestant, as it is of anyone who isn't on the ladder.
+pub fn Ladder.is_provisional(self, contestant: Id) -> Bool {
+  @settings.is_provisional(@rating(contestant))
+}
+
+// Lists everyone on the ladder, and keeps those who are provisional apart.
+pub fn Ladder.ranking(self) -> Ranking<Id> {
+  var standings = @ratings.map((contestant, rating) => Standing {
+    contestant,
+    rating,
+    cautious_strength: @settings.cautious_strength(rating),
+  })
+
+  standings.sort_with((a, b) => a.cautious_strength > b.cautious_strength)
+  Ranking {
+    established: standings.filter(standing => not @settings.is_provisional(standing.rating)),
+    provisional: standings.filter(standing => @settings.is_provisional(standing.rating)),
+  }
 }
 
 // Folds in one period. Contestants who are new join the ladder, and those who have no result in it

@@ -9,7 +9,11 @@ import ./rating
 import ./settings
 
 pub type Ladder<Id: Key + Copy + Owned> = ladder.Ladder<Id>
+pub type Ranking<Id: Owned> = ladder.Ranking<Id>
+pub type Standing<Id: Owned> = ladder.Standing<Id>
+
 pub type Settings = settings.Settings
+pub type Caution = settings.Caution
 
 pub type Rating = rating.Rating
 pub type Strength = rating.Strength

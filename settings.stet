@@ -1,4 +1,4 @@
-// The numbers that a ladder's owner may choose. They are in points.
+// The numbers that a ladder's owner may choose. All but `caution` are in points.
 import ./rating { Rating, Uncertainty }
 
 pub data Settings {
@@ -8,4 +8,22 @@ pub data Settings {
   drift: Uncertainty = 35.0,
   // Results take nobody's uncertainty below this, so that a regular's rating can still move.
   min_uncertainty: Uncertainty = 30.0,
-} where min_uncertainty <= newcomer.uncertainty, "min_uncertainty can't be above a newcomer's"
+  // Anyone who is more uncertain than this is provisional.
+  provisional_above: Uncertainty = 110.0,
+  // The ranking goes by strength less this many uncertainties.
+  caution: Caution = 2.0,
+}
+  where min_uncertainty <= provisional_above, "nobody could stop being provisional",
+    provisional_above < newcomer.uncertainty, "a newcomer has to be provisional"
+
+// The upper limit only keeps a cautious strength finite.
+pub type Caution = F64 where 0.0 <= it <= 1e6, "must be from 0 to 1,000,000"
+
+pub fn Settings.is_provisional(self, rating: Rating) -> Bool {
+  rating.uncertainty > @provisional_above
+}
+
+// A strength that the contestant very likely has at least.
+pub fn Settings.cautious_strength(self, rating: Rating) -> F64 {
+  rating.strength - @caution * rating.uncertainty
+}

@@ -1,0 +1,85 @@
+// Tests the ranking as a user of the package sees it.
+import ratings { Ladder, Period, Rating, Settings, Standing }
+
+fn ladder_of(entries: [(Str, F64, F64)], settings: Settings = Settings {}) -> Ladder<Text> {
+  var ladder = Ladder<Text>.new(settings)
+  for (name, strength, uncertainty) in entries {
+    ladder.set_rating(name, Rating { strength, uncertainty })
+  }
+
+  ladder
+}
+
+fn names(standings: [Standing<Text>]) -> List<Text> {
+  standings.map(standing => standing.contestant)
+}
+
+test "a well-known contestant ranks above a slightly stronger guess" {
+  entries = [("Guess", 1650.0, 100.0), ("Known", 1600.0, 40.0)]
+  ranking = ladder_of(entries).ranking()
+  expect names(ranking.established) == ["Known", "Guess"]
+  expect ranking.established.map(standing => standing.cautious_strength) == [1520.0, 1450.0]
+  expect names(ladder_of(entries, Settings { caution: 0.0 }).ranking().established)
+    == ["Guess", "Known"]
+}
+
+test "anyone over the limit is provisional, however strong" {
+  ladder = ladder_of([("At", 1000.0, 110.0), ("Over", 3000.0, 110.001)])
+  expect names(ladder.ranking().established) == ["At"]
+    and names(ladder.ranking().provisional) == ["Over"]
+  expect ladder.is_provisional("Over")
+    and ladder.is_provisional("Stranger")
+    and not ladder.is_provisional("At")
+}
+
+test "ties are in the order that the contestants joined" {
+  ladder = ladder_of([("Cy", 1500.0, 50.0), ("Ann", 1520.0, 60.0), ("Bo", 1500.0, 50.0)])
+  expect names(ladder.ranking().established) == ["Cy", "Ann", "Bo"]
+}
+
+test "an empty ladder ranks nobody" {
+  ranking = Ladder<Text>.new().ranking()
+  expect ranking.established.is_empty() and ranking.provisional.is_empty()
+}
+
+test "a newcomer is established by playing, and provisional again after a long absence" {
+  var ladder = ladder_of([("Old", 1500.0, 30.0)]), period = Period<Text>.new()
+  for _ in 0..5 { period.add("New", :drew_with, "Old") }
+  ladder.rate(period)
+  expect names(ladder.ranking().provisional) == ["New"]
+  ladder.rate(period)
+  expect names(ladder.ranking().established) == ["Old", "New"]
+  ladder.skip(5)
+  expect names(ladder.ranking().provisional) == ["New"]
+}
+
+test "everyone is listed once, in order, and in the right list" (
+  settings: Settings,
+  entries: List<(u8, Rating)>,
+) {
+  var ladder = Ladder<u8>.new(settings)
+  for (id, rating) in entries { ladder.set_rating(id, rating) }
+  ranking = ladder.ranking()
+  everyone = ranking.established + ranking.provisional
+  expect everyone.map(standing => standing.contestant).sorted() == ladder.contestants().sorted()
+  expect everyone.all(standing => standing.rating == ladder.rating(standing.contestant))
+  expect everyone.all(standing => standing.cautious_strength.is_finite())
+  expect ranking.established.all(
+    standing => standing.rating.uncertainty <= settings.provisional_above
+  )
+  expect ranking.provisional.all(
+    standing => standing.rating.uncertainty > settings.provisional_above
+  )
+  for list in [ranking.established, ranking.provisional] {
+    expect list.map(standing => -standing.cautious_strength).is_sorted()
+  }
+}
+
+type Cola = red | blue
+
+test "the cases of a variant can be ranked" {
+  var ladder = Ladder<Cola>.new(), period = Period<Cola>.new()
+  period.add(:blue, :beat, :red)
+  ladder.rate(period)
+  expect ladder.ranking().provisional.map(standing => standing.contestant) == [:blue, :red]
+}
