@@ -1,4 +1,5 @@
 // Keeps a rating for each contestant, and updates them all a period at a time.
+import json { Json }
 import ./judge { Meeting, judged }
 import ./period { Period }
 import ./rating { Rating }
@@ -8,6 +9,9 @@ pub type Ladder<Id: Key + Copy + Owned> {
   pub readonly settings: Settings,
   ratings: Map<Id, Rating>,
 }
+
+// A ladder can be saved with `json.encode`, and reads back exactly.
+pub Ladder<Id: Key + Copy + Owned + Json> is Json
 
 pub data Standing<Id: Owned> { contestant: Id, rating: Rating, cautious_strength: F64 }
 

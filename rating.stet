@@ -1,4 +1,5 @@
 // What is known about one contestant, and the chances that follow from two such ratings.
+import json { Json }
 import math { pi }
 
 // Strengths are in Elo points, where a lead of 400 means odds of ten to one. This is ln(10) / 400.
@@ -10,7 +11,7 @@ pub type Strength = F64 where it.is_finite(), "must be a finite number"
 // squares and products of uncertainties finite.
 pub type Uncertainty = F64 where 0.0 <= it <= 1e6, "must be from 0 to 1,000,000"
 
-pub data Rating { strength: Strength, uncertainty: Uncertainty }
+pub data Rating is Json { strength: Strength, uncertainty: Uncertainty }
 
 // The chance of beating the opponent, where a draw counts as half a win. The less that is known
 // about either side, the closer it is to a half.

@@ -1,7 +1,8 @@
 // The numbers that a ladder's owner may choose. All but `caution` are in points.
+import json { Json }
 import ./rating { Rating, Uncertainty }
 
-pub data Settings {
+pub data Settings is Json {
   // Where everyone starts. Absence never makes anyone more uncertain than this.
   newcomer: Rating = Rating { strength: 1500.0, uncertainty: 350.0 },
   // How far a true strength tends to wander in one period. Use 0 for things that never change.

@@ -1,0 +1,32 @@
+// Tests that a ladder survives being saved as JSON.
+import json
+import ratings { Ladder, Rating, Settings }
+
+const saved = `{"settings":{"newcomer":{"strength":1500,"uncertainty":350},"drift":35,"min_uncertainty":30,"provisional_above":110,"caution":2},"ratings":{"Ann":{"strength":1612.5,"uncertainty":80}}}`
+
+test "a ladder is saved as its settings and two numbers for each contestant" {
+  var ladder = Ladder<Text>.new()
+  ladder.set_rating("Ann", Rating { strength: 1612.5, uncertainty: 80.0 })
+  expect json.encode(ladder) == saved
+  expect json.decode<Ladder<Text>>(saved).rating("Ann") == ladder.rating("Ann")
+}
+
+test "a ladder reads back exactly" (settings: Settings, entries: List<(Int, Rating)>) {
+  var ladder = Ladder<Int>.new(settings)
+  for (id, rating) in entries { ladder.set_rating(id, rating) }
+  loaded = json.decode<Ladder<Int>>(json.encode(ladder))
+  expect loaded.settings == settings and loaded.contestants() == ladder.contestants()
+  expect ladder.contestants().all(id => loaded.rating(id) == ladder.rating(id))
+}
+
+test "a saved ladder with a bad number is refused" {
+  (good, bad) = each(
+    ("1612.5", `"NaN"`),
+    ("1612.5", "1e999"),
+    (`"uncertainty":80`, `"uncertainty":-80`),
+    (`"caution":2`, `"caution":-2`),
+    (`"provisional_above":110`, `"provisional_above":350`),
+    (`"provisional_above":110`, `"provisional_above":29`),
+  )
+  expect json.decode<Ladder<Text>>(saved.replace(good, bad)) fails json.Error { .. }
+}
