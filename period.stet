@@ -9,7 +9,10 @@ pub type Outcome = beat | lost_to | drew_with
 pub data Tally { wins: Size = 0, losses: Size = 0, draws: Size = 0 }
 
 // Each result is counted twice, once under each contestant and then under that one's opponent.
-pub type Period<Id: Key + Copy + Owned> { internal readonly tallies: Map<Id, Map<Id, Tally>> }
+type Tallies<Id: Key + Copy + Owned> = Map<Id, Map<Id, Tally>>
+
+pub type Period<Id: Key + Copy + Owned> { internal readonly tallies: Tallies<Id> }
+  claim total_wins(@tallies) == total_losses(@tallies)
 
 // A result against oneself says nothing about strength, and usually means that ids were mixed up.
 pub data SameContestant {}
@@ -22,12 +25,29 @@ pub fn Period.new() -> Period<Id> { Period { tallies: Map() } }
 
 // Records one result. If it's refused, the period stays as it was.
 pub fn Period.add(edit self, contestant: Id, outcome: Outcome, opponent: Id) fails SameContestant {
+  claim fails == (contestant == opponent)
+  claim if fails { identical(self, old self) }
+
+  // The result is counted once for each side, and no other tally changes.
+  claim if succeeds {
+    every a: Id {
+      every b: Id {
+        spec before = (old self).head_to_head(a, b)
+        spec after = @head_to_head(a, b)
+        if a == contestant and b == opponent {
+          has_one_more(after, before, outcome)
+        } else if a == opponent and b == contestant {
+          has_one_more(after, before, reversed(outcome))
+        } else {
+          after == before
+        }
+      }
+    }
+  }
+
   if contestant == opponent { fail SameContestant {} }
-  @tallies.get_or_insert(contestant, Map()).get_or_insert(opponent, Tally {}).count(outcome)
-  @tallies
-    .get_or_insert(opponent, Map())
-    .get_or_insert(contestant, Tally {})
-    .count(reversed(outcome))
+  count_side(edit @tallies, contestant, outcome, opponent)
+  count_side(edit @tallies, opponent, reversed(outcome), contestant)
 }
 
 // Everyone who has a result in this period, in the order that they first appeared.
@@ -35,6 +55,12 @@ pub fn Period.contestants(self) -> List<Id> { @tallies.keys() }
 
 // How a contestant did against all of their opponents together.
 pub fn Period.tally(self, contestant: Id) -> Tally {
+  claim if @tallies.get(contestant) is some(opponents) {
+    result.wins == wins_in(opponents) and result.losses == losses_in(opponents)
+  } else {
+    result == Tally {}
+  }
+
   opponents = @tallies.get(contestant) else return Tally {}
   tallies = opponents.values()
   Tally {
@@ -46,15 +72,54 @@ pub fn Period.tally(self, contestant: Id) -> Tally {
 
 // How a contestant did against one opponent.
 pub fn Period.head_to_head(self, contestant: Id, opponent: Id) -> Tally {
-  opponents = @tallies.get(contestant) else return Tally {}
+  tally_between(@tallies, contestant, opponent)
+}
+
+fn tally_between<Id: Key + Copy + Owned>(
+  tallies: Tallies<Id>,
+  contestant: Id,
+  opponent: Id,
+) -> Tally {
+  opponents = tallies.get(contestant) else return Tally {}
   opponents.get(opponent) else Tally {}
 }
 
-fn Tally.count(edit self, outcome: Outcome) {
+fn count_side<Id: Key + Copy + Owned>(
+  edit tallies: Tallies<Id>,
+  contestant: Id,
+  outcome: Outcome,
+  opponent: Id,
+) {
+  claim total_wins(tallies) == total_wins(old tallies) + Int(outcome == :beat)
+  claim total_losses(tallies) == total_losses(old tallies) + Int(outcome == :lost_to)
+  claim every a: Id {
+    every b: Id {
+      spec before = tally_between(old tallies, a, b)
+      spec after = tally_between(tallies, a, b)
+      if a == contestant and b == opponent {
+        has_one_more(after, before, outcome)
+      } else {
+        after == before
+      }
+    }
+  }
+
+  count_against(edit tallies.get_or_insert(contestant, Map()), outcome, opponent)
+}
+
+fn count_against<Id: Key + Copy + Owned>(
+  edit opponents: Map<Id, Tally>,
+  outcome: Outcome,
+  opponent: Id,
+) {
+  claim wins_in(opponents) == wins_in(old opponents) + Int(outcome == :beat)
+  claim losses_in(opponents) == losses_in(old opponents) + Int(outcome == :lost_to)
+
+  edit tally = opponents.get_or_insert(opponent, Tally {})
   match outcome {
-    :beat => @wins += 1
-    :lost_to => @losses += 1
-    :drew_with => @draws += 1
+    :beat => tally.wins += 1
+    :lost_to => tally.losses += 1
+    :drew_with => tally.draws += 1
   }
 }
 
@@ -63,4 +128,26 @@ table reversed(outcome: Outcome) -> Outcome {
   :beat      => :lost_to
   :lost_to   => :beat
   :drew_with => :drew_with
+}
+
+spec fn has_one_more(after: Tally, before: Tally, outcome: Outcome) -> Bool {
+  after.wins == before.wins + Int(outcome == :beat)
+    and after.losses == before.losses + Int(outcome == :lost_to)
+    and after.draws == before.draws + Int(outcome == :drew_with)
+}
+
+spec fn total_wins<Id: Key + Copy + Owned>(tallies: Tallies<Id>) -> Int {
+  tallies.values().sum(opponents => wins_in(opponents))
+}
+
+spec fn total_losses<Id: Key + Copy + Owned>(tallies: Tallies<Id>) -> Int {
+  tallies.values().sum(opponents => losses_in(opponents))
+}
+
+spec fn wins_in<Id: Key + Copy + Owned>(opponents: Map<Id, Tally>) -> Int {
+  opponents.values().sum(tally => tally.wins)
+}
+
+spec fn losses_in<Id: Key + Copy + Owned>(opponents: Map<Id, Tally>) -> Int {
+  opponents.values().sum(tally => tally.losses)
 }
