@@ -13,9 +13,21 @@ pub data Meeting { opponent: Rating, tally: Tally }
 // A meeting in the form that the search needs. `won` and `lost` are weighted counts of games, and a
 // draw adds half to each.
 type Evidence { lead: F64, slope: F64, won: F64, lost: F64 }
+  claim @slope >= 0.0 and @won >= 0.0 and @lost >= 0.0
 
 // Results never take the uncertainty below `floor`, and leave one that's already below it alone.
 pub fn judged(before: Rating, meetings: [Meeting], floor: Uncertainty) -> Rating {
+  claim if meetings.all(meeting => meeting.tally.has_only_wins()) {
+    result.strength >= before.strength
+  }
+
+  claim if meetings.all(meeting => meeting.tally.has_only_losses()) {
+    result.strength <= before.strength
+  }
+
+  claim result.uncertainty <= before.uncertainty
+  claim result.uncertainty >= min(before.uncertainty, floor)
+
   // Floats that are added in another order can round differently, and would break a true tie.
   evidence = meetings.sorted_by(sort_key).map(meeting => evidence_of(meeting, before))
   variance = before.uncertainty * before.uncertainty
@@ -33,6 +45,9 @@ fn sort_key(meeting: Meeting) -> (F64, F64, Int, Int, Int) {
 }
 
 fn evidence_of(meeting: Meeting, own: Rating) -> Evidence {
+  claim if meeting.tally.has_only_wins() { result.lost == 0.0 }
+  claim if meeting.tally.has_only_losses() { result.won == 0.0 }
+
   Meeting { opponent, tally } = meeting
   slope = log_odds_slope(opponent.uncertainty)
   weight = rematch_weight(tally.wins + tally.losses + tally.draws, slope * opponent.uncertainty)
@@ -49,6 +64,9 @@ fn evidence_of(meeting: Meeting, own: Rating) -> Evidence {
 // place a contestant more exactly than the opponent is placed. Without this, two rivals would each
 // move by the whole gap between them, and so double it.
 fn rematch_weight(games: Int, spread: F64) -> F64 {
+  require spread.is_finite()
+  claim 0.0 <= result <= 1.0
+
   if games <= 1 { return 1.0 }
 
   // This is the correlation in an even match, where it's highest.
@@ -81,19 +99,46 @@ const max_steps = 150
 // Finds the change of strength at which the pull of the results balances that of the old rating,
 // which is where `shift == variance * pull`.
 fn likeliest_shift(evidence: [Evidence], variance: F64) -> F64 {
-  var shift = 0.0, fit = fit_at(0.0, evidence)
+  require variance >= 0.0
+  spec only_won = evidence.all(item => item.lost == 0.0)
+  spec only_lost = evidence.all(item => item.won == 0.0)
+  claim if only_won { not result < 0.0 }
+  claim if only_lost { not result > 0.0 }
 
-  // The pull only weakens as the strength follows it, so the answer is between these.
-  var low = min(0.0, variance * fit.pull), high = max(0.0, variance * fit.pull)
+  var (low, high) = widest_shifts(evidence, variance)
+  var shift = 0.0
   for step in 0..max_steps {
+    invariant if only_won { not low < 0.0 and not high < 0.0 and not shift < 0.0 }
+    invariant if only_lost { not low > 0.0 and not high > 0.0 and not shift > 0.0 }
+
+    fit = fit_at(shift, evidence)
     correction = (variance * fit.pull - shift) / (1.0 + variance * fit.information)
     if correction.abs() <= 1e-9 { break }
     if correction > 0.0 { low = shift } else { high = shift }
 
     guess = shift + correction
     shift = if step < newton_steps and low <= guess <= high { guess } else { (low + high) / 2.0 }
-    fit = fit_at(shift, evidence)
   }
 
   shift
+}
+
+// The shifts that would follow if every loss, or else every win, were a complete surprise.
+fn widest_shifts(evidence: [Evidence], variance: F64) -> (F64, F64) {
+  require variance >= 0.0
+  claim not result.0 > 0.0 and not result.1 < 0.0
+  claim if evidence.all(item => item.lost == 0.0) { not result.0 < 0.0 }
+  claim if evidence.all(item => item.won == 0.0) { not result.1 > 0.0 }
+
+  var down = 0.0, up = 0.0
+  for at, item in evidence {
+    invariant not down < 0.0 and not up < 0.0
+    invariant if evidence[..at].all(each => each.lost == 0.0) { not down > 0.0 }
+    invariant if evidence[..at].all(each => each.won == 0.0) { not up > 0.0 }
+
+    down += item.slope * item.lost
+    up += item.slope * item.won
+  }
+
+  (-(variance * down), variance * up)
 }

@@ -130,6 +130,9 @@ table reversed(outcome: Outcome) -> Outcome {
   :drew_with => :drew_with
 }
 
+internal spec fn Tally.has_only_wins(self) -> Bool { @losses == 0 and @draws == 0 }
+internal spec fn Tally.has_only_losses(self) -> Bool { @wins == 0 and @draws == 0 }
+
 spec fn has_one_more(after: Tally, before: Tally, outcome: Outcome) -> Bool {
   after.wins == before.wins + Int(outcome == :beat)
     and after.losses == before.losses + Int(outcome == :lost_to)

@@ -23,6 +23,8 @@ pub fn Rating.win_probability(self, opponent: Rating) -> F64 {
 // How much one point of lead adds to the log of the odds, when the lead is this uncertain. This is
 // Glicko's q times its g.
 pub fn log_odds_slope(uncertainty: F64) -> F64 {
+  claim if 0.0 <= uncertainty <= 1e6 { 0.0 <= result <= 1.0 }
+
   spread = uncertainty * log_odds_per_point
   log_odds_per_point / (1.0 + 3.0 * spread * spread / (pi * pi)).sqrt()
 }
