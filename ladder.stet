@@ -1,7 +1,7 @@
 // Keeps a rating for each contestant, and updates them all a period at a time.
 import json { Json }
 import ./judge { Meeting, judged }
-import ./period { Period }
+import ./period { Period, Tally }
 import ./rating { Rating }
 import ./settings { Settings }
 
@@ -73,24 +73,86 @@ pub fn Ladder.ranking(self) -> Ranking<Id> {
 // Folds in one period. Contestants who are new join the ladder, and those who have no result in it
 // become more uncertain. The ladder doesn't remember periods, so rate each one only once.
 pub fn Ladder.rate(edit self, period: Period<Id>) {
-  // Nothing changes until everyone has been judged, so all of them meet the ratings from before.
-  var played = Map<Id, Rating>()
-  for contestant, opponents in period.tallies {
-    meetings = opponents.map((opponent, tally) => Meeting { opponent: @rating(opponent), tally })
-    played[contestant] = judged(@rating(contestant), meetings, @settings.min_uncertainty)
+  claim identical(@settings, old @settings)
+  claim every id: Id { @has(id) == ((old self).has(id) or period.tallies.has(id)) }
+
+  // Everyone who played is judged against the ratings from before the period.
+  claim every id, opponents in period.tallies {
+    identical(@rating(id), (old self).rating_after(id, opponents))
   }
+
+  claim every id, opponents in period.tallies {
+    is_fair_change(@rating(id), (old self).rating(id), opponents)
+  }
+
+  claim every id: Id {
+    if not period.tallies.has(id) { has_only_aged(@rating(id), (old self).rating(id)) }
+  }
+
+  // Nothing changes until everyone has been judged.
+  played = @ratings_after(period)
 
   // This ages those who played too, but their ratings are then replaced.
   @skip(1)
-  for contestant, rating in played { @ratings[contestant] = rating }
+  put_all(edit @ratings, played)
+}
+
+fn put_all<Id: Key + Copy + Owned>(edit ratings: Map<Id, Rating>, changes: Map<Id, Rating>) {
+  claim every id: Id {
+    identical(
+      ratings.get(id),
+      if changes.has(id) { changes.get(id) } else { (old ratings).get(id) },
+    )
+  }
+
+  for contestant, rating in changes { ratings[contestant] = rating }
+}
+
+fn Ladder.ratings_after(self, period: Period<Id>) -> Map<Id, Rating> {
+  claim every id: Id { result.has(id) == period.tallies.has(id) }
+  claim every id, opponents in period.tallies {
+    identical(result[id], @rating_after(id, opponents))
+  }
+
+  claim every id, opponents in period.tallies { is_fair_change(result[id], @rating(id), opponents) }
+
+  var played = Map<Id, Rating>()
+  for contestant, opponents in period.tallies {
+    invariant every id: Id {
+      played.has(id) == (period.tallies.has(id) and not _rest.has(id))
+    }
+
+    invariant every id, rating in played {
+      identical(rating, @rating_after(id, period.tallies[id]))
+    }
+
+    invariant every id, rating in played { is_fair_change(rating, @rating(id), period.tallies[id]) }
+
+    played[contestant] = @rating_after(contestant, opponents)
+  }
+
+  played
+}
+
+fn Ladder.rating_after(self, contestant: Id, opponents: Map<Id, Tally>) -> Rating {
+  claim is_fair_change(result, @rating(contestant), opponents)
+
+  meetings = opponents.map((opponent, tally) => Meeting { opponent: @rating(opponent), tally })
+  judged(@rating(contestant), meetings, @settings.min_uncertainty)
 }
 
 // Lets some periods pass in which nobody played.
 pub fn Ladder.skip(edit self, periods: Size) {
+  claim identical(@settings, old @settings)
+  claim every id: Id { @has(id) == (old self).has(id) }
+  claim every id: Id { has_only_aged(@rating(id), (old self).rating(id)) }
+
   for _, edit rating in @ratings { rating = after_absence(rating, periods, @settings) }
 }
 
 fn after_absence(rating: Rating, periods: Size, settings: Settings) -> Rating {
+  claim has_only_aged(result, rating)
+
   grown = rating.uncertainty.hypot(settings.drift * F64(periods).sqrt())
 
   // A rating that was set to be more uncertain than a newcomer's stays as it is.
@@ -98,4 +160,21 @@ fn after_absence(rating: Rating, periods: Size, settings: Settings) -> Rating {
     ..rating,
     uncertainty: max(rating.uncertainty, min(grown, settings.newcomer.uncertainty)),
   }
+}
+
+spec fn has_only_aged(after: Rating, before: Rating) -> Bool {
+  after.strength == before.strength and after.uncertainty >= before.uncertainty
+}
+
+// Only winning costs no strength, only losing adds none, and playing adds no uncertainty.
+spec fn is_fair_change<Id: Key + Copy + Owned>(
+  after: Rating,
+  before: Rating,
+  opponents: Map<Id, Tally>,
+) -> Bool {
+  spec only_won = opponents.all((_, tally) => tally.has_only_wins())
+  spec only_lost = opponents.all((_, tally) => tally.has_only_losses())
+  (not only_won or after.strength >= before.strength)
+    and (not only_lost or after.strength <= before.strength)
+    and after.uncertainty <= before.uncertainty
 }
