@@ -37,11 +37,21 @@ pub fn Ladder.rating(self, contestant: Id) -> Rating {
 // Adds a contestant or replaces their rating, such as with one that they earned elsewhere. Results
 // don't move a rating whose uncertainty is 0.
 pub fn Ladder.set_rating(edit self, contestant: Id, rating: Rating) {
+  claim @has(contestant) and identical(@rating(contestant), rating)
+  claim every other: Id {
+    other == contestant or identical(@rating(other), (old self).rating(other))
+  }
+
   @ratings[contestant] = rating
 }
 
 // Forgets a contestant, and returns the rating that they had. Nobody else's changes.
 pub fn Ladder.remove(edit self, contestant: Id) -> ignorable Rating? {
+  claim not @has(contestant)
+  claim every other: Id {
+    other == contestant or identical(@rating(other), (old self).rating(other))
+  }
+
   @ratings.swap_remove(contestant)
 }
 
@@ -57,6 +67,23 @@ pub fn Ladder.is_provisional(self, contestant: Id) -> Bool {
 
 // Lists everyone on the ladder, and keeps those who are provisional apart.
 pub fn Ladder.ranking(self) -> Ranking<Id> {
+  // Everyone is listed, and there's no room for anyone to be listed twice.
+  claim result.established.size + result.provisional.size == @ratings.size
+  claim every id, rating in @ratings {
+    spec list = if @is_provisional(id) { result.provisional } else { result.established }
+    any standing in list {
+      standing.contestant == id and identical(standing.rating, rating)
+    }
+  }
+
+  claim every standing in result.established {
+    standing.rating.uncertainty <= @settings.provisional_above
+  }
+
+  claim every standing in result.provisional {
+    standing.rating.uncertainty > @settings.provisional_above
+  }
+
   var standings = @ratings.map((contestant, rating) => Standing {
     contestant,
     rating,
