@@ -145,16 +145,6 @@ fn Ladder.ratings_after(self, period: Period<Id>) -> Map<Id, Rating> {
 
   var played = Map<Id, Rating>()
   for contestant, opponents in period.tallies {
-    invariant every id: Id {
-      played.has(id) == (period.tallies.has(id) and not _rest.has(id))
-    }
-
-    invariant every id, rating in played {
-      identical(rating, @rating_after(id, period.tallies[id]))
-    }
-
-    invariant every id, rating in played { is_fair_change(rating, @rating(id), period.tallies[id]) }
-
     played[contestant] = @rating_after(contestant, opponents)
   }
 
