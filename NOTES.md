@@ -3,12 +3,20 @@
 ## Open questions about the spec
 - **Where are wins and losses counted, if only a strength and an uncertainty are kept for each contestant?** We count them in the period, which the caller owns. The ladder keeps no lifetime record.
 - **Does a contestant who plays also become less certain as time passes?** We take the spec at its word, so only absence adds uncertainty. A floor under the uncertainty keeps a regular's rating from freezing.
+- **Is it acceptable that two camps of newcomers who only play each other, such as solvers and puzzles, overshoot at first?** Each camp is judged against the other's starting ratings, as the spec asks, so both correct the whole error. In one trial a true 75% read as 96%, then 63%, then 76%. We keep the spec's rule. Short early periods avoid it.
 
 ## Rules that must always hold
-1. Every result in a period is judged against the ratings held when it began, so the order of the results doesn't matter.
+1. Every result in a period is judged against the ratings held when it began, so the order of the results doesn't affect any rating.
 2. A contestant who only won never loses strength, and one who only lost never gains any.
 3. Absence changes only uncertainty, and never lowers it. Results never raise it.
 4. Total wins equal total losses, and the two sides' chances in a pairing add up to one.
 5. Anyone too uncertain is listed as provisional, and everyone is listed exactly once.
 6. Surprising results against well-known opponents move a rating most.
-7. A busy period never throws a rating far past what its results show.
+7. A busy period never throws a rating far past what its results show, given the opponents' starting ratings.
+
+## Other rules
+- Strength isn't conserved. In a game between an uncertain contestant and a well-known one, the first moves further.
+- Contestants who tie in the ranking are listed in the order that they joined, except that a removal moves the last one into the gap.
+- Results leave alone an uncertainty that was set below `min_uncertainty`, and absence leaves alone one that was set above a newcomer's.
+- The ladder doesn't remember periods, so one that's rated twice counts twice.
+- A strength has to be finite. An uncertainty, a drift or a caution has to be from 0 to 1,000,000, which keeps the arithmetic finite.
