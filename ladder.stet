@@ -19,6 +19,8 @@ pub data Standing<Id: Owned> { contestant: Id, rating: Rating, cautious_strength
 pub data Ranking<Id: Owned> { established: List<Standing<Id>>, provisional: List<Standing<Id>> }
 
 pub fn Ladder.new(settings: Settings = Settings {}) -> Ladder<Id> {
+  claim identical(result.settings, settings) and result.ratings.is_empty()
+
   Ladder { settings, ratings: Map() }
 }
 
@@ -31,13 +33,17 @@ pub fn Ladder.has(self, contestant: Id) -> Bool { @ratings.has(contestant) }
 
 // A contestant's rating. Anyone who isn't on the ladder has a newcomer's.
 pub fn Ladder.rating(self, contestant: Id) -> Rating {
+  claim identical(result, if @has(contestant) { @ratings[contestant] } else { @settings.newcomer })
+
   @ratings.get(contestant) else @settings.newcomer
 }
 
 // Adds a contestant or replaces their rating, such as with one that they earned elsewhere. Results
 // don't move a rating whose uncertainty is 0.
 pub fn Ladder.set_rating(edit self, contestant: Id, rating: Rating) {
+  claim identical(@settings, old @settings)
   claim @has(contestant) and identical(@rating(contestant), rating)
+  claim every other: Id { other == contestant or @has(other) == (old self).has(other) }
   claim every other: Id {
     other == contestant or identical(@rating(other), (old self).rating(other))
   }
@@ -47,7 +53,10 @@ pub fn Ladder.set_rating(edit self, contestant: Id, rating: Rating) {
 
 // Forgets a contestant, and returns the rating that they had. Nobody else's changes.
 pub fn Ladder.remove(edit self, contestant: Id) -> ignorable Rating? {
+  claim identical(@settings, old @settings)
   claim not @has(contestant)
+  claim identical(result, (old @ratings).get(contestant))
+  claim every other: Id { other == contestant or @has(other) == (old self).has(other) }
   claim every other: Id {
     other == contestant or identical(@rating(other), (old self).rating(other))
   }
@@ -62,6 +71,9 @@ pub fn Ladder.win_probability(self, contestant: Id, opponent: Id) -> F64 {
 
 // Whether too little is known to rank a contestant, as it is of anyone who isn't on the ladder.
 pub fn Ladder.is_provisional(self, contestant: Id) -> Bool {
+  claim result == (@rating(contestant).uncertainty > @settings.provisional_above)
+  claim if not @has(contestant) { result }
+
   @settings.is_provisional(@rating(contestant))
 }
 

@@ -32,5 +32,6 @@ fn call_each<Id: Key + Copy + Owned>(
   ladder.set_rating(a, rating)
   ladder.rate(period)
   ladder.remove(b)
+  _ = ladder.is_provisional(b)
   _ = ladder.ranking()
 }

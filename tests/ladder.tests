@@ -34,6 +34,20 @@ test "a stranger is rated as a newcomer, and doesn't join by being asked about" 
   expect ladder.win_probability(:ann, :bo) == 0.5 and not ladder.has(:ann)
 }
 
+test "a stranger has the rating that the settings give a newcomer" (settings: Settings) {
+  ladder = Ladder<Player>.new(settings)
+  expect ladder.rating(:ann) == settings.newcomer and ladder.is_provisional(:ann)
+}
+
+test "a first game is judged from the rating that the settings give a newcomer" {
+  var ladder =
+    Ladder<Player>.new(Settings { newcomer: Rating { strength: 0.0, uncertainty: 200.0 } })
+  ladder.rate(period_of([(:ann, :beat, :bo), (:cy, :drew_with, :di)]))
+  expect ladder.rating(:ann).strength.is_near(79.0, 1.0)
+  expect ladder.rating(:bo).strength.is_near(-79.0, 1.0)
+  expect ladder.rating(:cy).strength == 0.0 and ladder.rating(:cy).uncertainty.is_near(180.0, 1.0)
+}
+
 test "a contestant who is removed comes back as a newcomer" {
   var ladder = ladder_after([[(:ann, :beat, :bo)]])
   (ann, bo) = (ladder.rating(:ann), ladder.rating(:bo))
