@@ -125,7 +125,13 @@ pub fn Ladder.rate(edit self, period: Period<Id>) {
   }
 
   claim every id: Id {
-    if not period.tallies.has(id) { has_only_aged(@rating(id), (old self).rating(id)) }
+    if not period.tallies.has(id) { has_only_aged(@rating(id), (old self).rating(id), @settings) }
+  }
+
+  claim every id: Id {
+    if (old self).has(id) and not period.tallies.has(id) {
+      has_drifted(@rating(id), (old self).rating(id), 1, @settings)
+    }
   }
 
   // Nothing changes until everyone has been judged.
@@ -174,13 +180,19 @@ fn Ladder.rating_after(self, contestant: Id, opponents: Map<Id, Tally>) -> Ratin
 pub fn Ladder.skip(edit self, periods: Size) {
   claim identical(@settings, old @settings)
   claim every id: Id { @has(id) == (old self).has(id) }
-  claim every id: Id { has_only_aged(@rating(id), (old self).rating(id)) }
+  claim every id: Id { has_only_aged(@rating(id), (old self).rating(id), @settings) }
+  claim every id: Id {
+    if @has(id) {
+      has_drifted(@rating(id), (old self).rating(id), periods, @settings)
+    }
+  }
 
   for _, edit rating in @ratings { rating = after_absence(rating, periods, @settings) }
 }
 
 fn after_absence(rating: Rating, periods: Size, settings: Settings) -> Rating {
-  claim has_only_aged(result, rating)
+  claim has_only_aged(result, rating, settings)
+  claim has_drifted(result, rating, periods, settings)
 
   grown = rating.uncertainty.hypot(settings.drift * F64(periods).sqrt())
 
@@ -191,8 +203,17 @@ fn after_absence(rating: Rating, periods: Size, settings: Settings) -> Rating {
   }
 }
 
-spec fn has_only_aged(after: Rating, before: Rating) -> Bool {
-  after.strength == before.strength and after.uncertainty >= before.uncertainty
+// Absence costs no strength, adds no certainty, and makes nobody more uncertain than a newcomer.
+spec fn has_only_aged(after: Rating, before: Rating, settings: Settings) -> Bool {
+  after.strength == before.strength
+    and after.uncertainty >= before.uncertainty
+    and after.uncertainty <= max(before.uncertainty, settings.newcomer.uncertainty)
+}
+
+// Each period adds the drift's square to the uncertainty's, and only a newcomer's stops it.
+spec fn has_drifted(after: Rating, before: Rating, periods: Size, settings: Settings) -> Bool {
+  spec unlimited = before.uncertainty.hypot(settings.drift * F64(periods).sqrt())
+  after.uncertainty == max(before.uncertainty, min(unlimited, settings.newcomer.uncertainty))
 }
 
 // Only winning costs no strength, only losing adds none, and playing adds no uncertainty.

@@ -109,6 +109,42 @@ test "absence adds the drift's variance in each period, up to a newcomer's" {
   expect ladder.rating(:ann) == Rating { strength: 1800.0, uncertainty: 350.0 }
 }
 
+test "absence stops at the uncertainty that the settings give a newcomer" {
+  limit = each(200.0, 500.0)
+  var ladder =
+    Ladder<Player>.new(Settings { newcomer: Rating { strength: 0.0, uncertainty: limit } })
+  ladder.set_rating(:ann, Rating { strength: 1800.0, uncertainty: 30.0 })
+  ladder.set_rating(:bo, Rating { strength: 1800.0, uncertainty: 600.0 })
+  if each(true, false) {
+    ladder.skip(300)
+  } else {
+    for _ in 0..300 { ladder.rate(period_of([])) }
+  }
+
+  expect ladder.rating(:ann) == Rating { strength: 1800.0, uncertainty: limit }
+  expect ladder.rating(:bo) == Rating { strength: 1800.0, uncertainty: 600.0 }
+}
+
+test "skipping periods is the same as rating empty ones" (
+  settings: Settings,
+  rating: Rating,
+  periods: u8,
+) {
+  var skipped = Ladder<Player>.new(settings)
+  skipped.set_rating(:ann, rating)
+  var rated = copy skipped
+  skipped.skip(periods)
+  for _ in 0..periods { rated.rate(period_of([])) }
+  expect skipped.rating(:ann).uncertainty.is_near(rated.rating(:ann).uncertainty, 1e-6)
+}
+
+test "with no drift, absence changes nothing" (rating: Rating, periods: Size) {
+  var ladder = Ladder<Player>.new(Settings { drift: 0.0 })
+  ladder.set_rating(:ann, rating)
+  ladder.skip(periods)
+  expect ladder.rating(:ann) == rating
+}
+
 test "a regular's uncertainty settles at the floor" {
   var ladder = Ladder<Player>.new(Settings { min_uncertainty: 60.0 })
   for _ in 0..100 { ladder.rate(period_of([(:ann, :drew_with, :bo)])) }
