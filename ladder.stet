@@ -66,6 +66,8 @@ pub fn Ladder.remove(edit self, contestant: Id) -> ignorable Rating? {
 
 // The chance that the contestant beats the opponent, where a draw counts as half a win.
 pub fn Ladder.win_probability(self, contestant: Id, opponent: Id) -> F64 {
+  claim identical(result, @rating(contestant).win_probability(@rating(opponent)))
+
   @rating(contestant).win_probability(@rating(opponent))
 }
 

@@ -33,5 +33,6 @@ fn call_each<Id: Key + Copy + Owned>(
   ladder.rate(period)
   ladder.remove(b)
   _ = ladder.is_provisional(b)
+  _ = ladder.win_probability(a, b)
   _ = ladder.ranking()
 }

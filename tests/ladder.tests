@@ -28,6 +28,30 @@ test "one win moves two newcomers apart, and makes both more certain" {
   expect ladder.win_probability(:ann, :bo) > ladder.win_probability(:ann, :cy) > 0.5
 }
 
+// The example is from Mark Glickman's paper "The Glicko system".
+test "a pairing's chance takes account of both sides' uncertainties" {
+  var ladder = Ladder<Player>.new()
+  ladder.set_rating(:ann, Rating { strength: 1400.0, uncertainty: 80.0 })
+  ladder.set_rating(:bo, Rating { strength: 1500.0, uncertainty: 150.0 })
+  expect ladder.win_probability(:ann, :bo).is_near(0.376, 0.0005)
+  expect ladder.win_probability(:bo, :ann).is_near(0.624, 0.0005)
+}
+
+test "the two sides' chances add up to one, for members and strangers" (
+  settings: Settings,
+  seeds: List<(Player, Rating)>,
+  results: Results,
+) {
+  var ladder = Ladder<Player>.new(settings)
+  for (player, rating) in seeds { ladder.set_rating(player, rating) }
+  ladder.rate(period_of(results))
+  for a in Player.all {
+    for b in Player.all {
+      expect (ladder.win_probability(a, b) + ladder.win_probability(b, a)).is_near(1.0, 1e-15)
+    }
+  }
+}
+
 test "a stranger is rated as a newcomer, and doesn't join by being asked about" {
   ladder = Ladder<Player>.new()
   expect ladder.rating(:ann) == Rating { strength: 1500.0, uncertainty: 350.0 }
