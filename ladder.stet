@@ -98,6 +98,10 @@ pub fn Ladder.ranking(self) -> Ranking<Id> {
     standing.rating.uncertainty > @settings.provisional_above
   }
 
+  claim every standing in result.established { is_cautious(standing, @settings.caution) }
+  claim every standing in result.provisional { is_cautious(standing, @settings.caution) }
+  claim is_best_first(result.established) and is_best_first(result.provisional)
+
   var standings = @ratings.map((contestant, rating) => Standing {
     contestant,
     rating,
@@ -108,6 +112,18 @@ pub fn Ladder.ranking(self) -> Ranking<Id> {
   Ranking {
     established: standings.filter(standing => not @settings.is_provisional(standing.rating)),
     provisional: standings.filter(standing => @settings.is_provisional(standing.rating)),
+  }
+}
+
+spec fn is_cautious<Id: Owned>(standing: Standing<Id>, caution: F64) -> Bool {
+  standing.cautious_strength == standing.rating.strength - caution * standing.rating.uncertainty
+}
+
+spec fn is_best_first<Id: Owned>(standings: [Standing<Id>]) -> Bool {
+  every lower in 0..standings.size {
+    every higher in 0..lower {
+      standings[higher].cautious_strength >= standings[lower].cautious_strength
+    }
   }
 }
 

@@ -26,5 +26,8 @@ pub fn Settings.is_provisional(self, rating: Rating) -> Bool {
 
 // A strength that the contestant very likely has at least.
 pub fn Settings.cautious_strength(self, rating: Rating) -> F64 {
+  // Being uncertain never flatters anyone.
+  claim result <= rating.strength
+
   rating.strength - @caution * rating.uncertainty
 }

@@ -23,6 +23,14 @@ test "a well-known contestant ranks above a slightly stronger guess" {
     == ["Guess", "Known"]
 }
 
+test "more caution than usual favors the well-known contestant further" {
+  entries = [("Guess", 1750.0, 100.0), ("Known", 1600.0, 40.0)]
+  expect names(ladder_of(entries).ranking().established) == ["Guess", "Known"]
+  wary = ladder_of(entries, Settings { caution: 3.0 }).ranking().established
+  expect names(wary) == ["Known", "Guess"]
+  expect wary.map(standing => standing.cautious_strength) == [1480.0, 1450.0]
+}
+
 test "anyone over the limit is provisional, however strong" {
   ladder = ladder_of([("At", 1000.0, 110.0), ("Over", 3000.0, 110.001)])
   expect names(ladder.ranking().established) == ["At"]
@@ -35,6 +43,26 @@ test "anyone over the limit is provisional, however strong" {
 test "ties are in the order that the contestants joined" {
   ladder = ladder_of([("Cy", 1500.0, 50.0), ("Ann", 1520.0, 60.0), ("Bo", 1500.0, 50.0)])
   expect names(ladder.ranking().established) == ["Cy", "Ann", "Bo"]
+}
+
+test "ties stay in order in both lists of a long ranking" {
+  var ladder = Ladder<Int>.new()
+  for id in reverse 0..300 {
+    uncertainty = if id % 2 == 0 { 50.0 } else { 200.0 }
+    ladder.set_rating(id, Rating { strength: F64(id % 3), uncertainty })
+  }
+
+  ranking = ladder.ranking()
+  for list in [ranking.established, ranking.provisional] {
+    ids = list.map(standing => standing.contestant)
+    expect ids.size == 150 and ids == ids.sorted_by(id => (-(id % 3), -id))
+  }
+}
+
+test "a removal moves the last of those who tie into the gap" {
+  var ladder = ladder_of(["Ann", "Bo", "Cy", "Di"].map(name => (name, 1500.0, 50.0)))
+  ladder.remove("Bo")
+  expect names(ladder.ranking().established) == ["Ann", "Di", "Cy"]
 }
 
 test "an empty ladder ranks nobody" {
@@ -64,6 +92,11 @@ test "everyone is listed once, in order, and in the right list" (
   expect everyone.map(standing => standing.contestant).sorted() == ladder.contestants().sorted()
   expect everyone.all(standing => standing.rating == ladder.rating(standing.contestant))
   expect everyone.all(standing => standing.cautious_strength.is_finite())
+  for standing in everyone {
+    Rating { strength, uncertainty } = standing.rating
+    expect standing.cautious_strength == strength - settings.caution * uncertainty
+  }
+
   expect ranking.established.all(
     standing => standing.rating.uncertainty <= settings.provisional_above
   )
