@@ -21,12 +21,23 @@ SameContestant is Shown {
   fn text(self) -> Text { "a result needs two different contestants" }
 }
 
-pub fn Period.new() -> Period<Id> { Period { tallies: Map() } }
+pub fn Period.new() -> Period<Id> {
+  claim result.tallies.is_empty()
+
+  Period { tallies: Map() }
+}
 
 // Records one result. If it's refused, the period stays as it was.
 pub fn Period.add(edit self, contestant: Id, outcome: Outcome, opponent: Id) fails SameContestant {
   claim fails == (contestant == opponent)
   claim if fails { identical(self, old self) }
+
+  // The ladder takes whoever is missing from the tallies to be absent.
+  claim if succeeds {
+    every id: Id {
+      @tallies.has(id) == ((old @tallies).has(id) or id == contestant or id == opponent)
+    }
+  }
 
   // The result is counted once for each side, and no other tally changes.
   claim if succeeds {
@@ -56,7 +67,9 @@ pub fn Period.contestants(self) -> List<Id> { @tallies.keys() }
 // How a contestant did against all of their opponents together.
 pub fn Period.tally(self, contestant: Id) -> Tally {
   claim if @tallies.get(contestant) is some(opponents) {
-    result.wins == wins_in(opponents) and result.losses == losses_in(opponents)
+    result.wins == wins_in(opponents)
+      and result.losses == losses_in(opponents)
+      and result.draws == opponents.values().sum(tally => tally.draws)
   } else {
     result == Tally {}
   }
@@ -90,6 +103,10 @@ fn count_side<Id: Key + Copy + Owned>(
   outcome: Outcome,
   opponent: Id,
 ) {
+  claim every id: Id {
+    tallies.has(id) == ((old tallies).has(id) or id == contestant)
+  }
+
   claim total_wins(tallies) == total_wins(old tallies) + Int(outcome == :beat)
   claim total_losses(tallies) == total_losses(old tallies) + Int(outcome == :lost_to)
   claim every a: Id {

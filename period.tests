@@ -13,6 +13,7 @@ test "a result against oneself is refused, and leaves no trace" {
   var period = Period<Text>.new()
   expect period.add("Ann", each(Outcome.all), "Ann") fails SameContestant {}
   expect period.contestants().is_empty()
+  expect "{SameContestant {}}" == "a result needs two different contestants"
 }
 
 type Player = ann | bo | cy | di
@@ -31,6 +32,16 @@ test "the tallies match a plain list of results" (offered: List<(Player, Outcome
         ((a, how, b)) => (a, how) == (player, :lost_to) or (b, how) == (player, :beat)
       ),
       draws: results.count(((a, how, b)) => how == :drew_with and (a == player or b == player)),
+    }
+  }
+
+  for player in Player.all {
+    expect period.contestants().has(player)
+      == results.any(((a, _, b)) => a == player or b == player)
+    for opponent in Player.all {
+      (ours, theirs) =
+        (period.head_to_head(player, opponent), period.head_to_head(opponent, player))
+      expect ours == Tally { wins: theirs.losses, losses: theirs.wins, draws: theirs.draws }
     }
   }
 
