@@ -139,7 +139,7 @@ pub fn Ladder.rate(edit self, period: Period<Id>) {
   }
 
   claim every id, opponents in period.tallies {
-    is_fair_change(@rating(id), (old self).rating(id), opponents)
+    is_fair_change(@rating(id), (old self).rating(id), opponents, @settings)
   }
 
   claim every id: Id {
@@ -177,7 +177,9 @@ fn Ladder.ratings_after(self, period: Period<Id>) -> Map<Id, Rating> {
     identical(result[id], @rating_after(id, opponents))
   }
 
-  claim every id, opponents in period.tallies { is_fair_change(result[id], @rating(id), opponents) }
+  claim every id, opponents in period.tallies {
+    is_fair_change(result[id], @rating(id), opponents, @settings)
+  }
 
   var played = Map<Id, Rating>()
   for contestant, opponents in period.tallies {
@@ -188,7 +190,7 @@ fn Ladder.ratings_after(self, period: Period<Id>) -> Map<Id, Rating> {
 }
 
 fn Ladder.rating_after(self, contestant: Id, opponents: Map<Id, Tally>) -> Rating {
-  claim is_fair_change(result, @rating(contestant), opponents)
+  claim is_fair_change(result, @rating(contestant), opponents, @settings)
 
   meetings = opponents.map((opponent, tally) => Meeting { opponent: @rating(opponent), tally })
   judged(@rating(contestant), meetings, @settings.min_uncertainty)
@@ -234,15 +236,18 @@ spec fn has_drifted(after: Rating, before: Rating, periods: Size, settings: Sett
   after.uncertainty == max(before.uncertainty, min(unlimited, settings.newcomer.uncertainty))
 }
 
-// Only winning costs no strength, only losing adds none, and playing adds no uncertainty.
+// Only winning costs no strength, only losing adds none, and playing adds no uncertainty, nor
+// takes it below the floor.
 spec fn is_fair_change<Id: Key + Copy + Owned>(
   after: Rating,
   before: Rating,
   opponents: Map<Id, Tally>,
+  settings: Settings,
 ) -> Bool {
   spec only_won = opponents.all((_, tally) => tally.has_only_wins())
   spec only_lost = opponents.all((_, tally) => tally.has_only_losses())
   (not only_won or after.strength >= before.strength)
     and (not only_lost or after.strength <= before.strength)
     and after.uncertainty <= before.uncertainty
+    and after.uncertainty >= min(before.uncertainty, settings.min_uncertainty)
 }
