@@ -1,0 +1,107 @@
+// Compares the ladder with a plain model, under settings other than the defaults. The model works
+// from a list of results, and shares only `judged` with the code, which judge.tests checks.
+import ./period { Outcome }
+
+type Player = ann | bo | cy | di
+type Game = (Player, Outcome, Player)
+
+// These keep the numbers in the range where every result moves a rating. The extremes are in
+// tests/ladder.tests.
+type Points = Int where -1000 <= it <= 3000
+type Spread = Int where 0 <= it <= 600
+
+type Step = rate(List<Game>) | skip(u8) | set(Player, Points, Spread) | remove(Player) | reload
+
+type Model { settings: Settings, ratings: Map<Player, Rating> = Map() }
+
+fn Model.rating(self, player: Player) -> Rating { @ratings.get(player) else @settings.newcomer }
+
+fn Model.age(edit self, player: Player, periods: Int) {
+  rating = @ratings.get(player) else return
+  limit = @settings.newcomer.uncertainty
+  if rating.uncertainty >= limit { return }
+  grown = rating.uncertainty.hypot(@settings.drift * F64(periods).sqrt())
+  @ratings[player] = Rating { ..rating, uncertainty: min(grown, limit) }
+}
+
+fn Model.meetings(self, player: Player, games: [Game]) -> List<Meeting> {
+  var meetings = List<Meeting>()
+  for other in Player.all {
+    tally = Tally {
+      wins: games.count(
+        game => game == (player, :beat, other) or game == (other, :lost_to, player)
+      ),
+      losses: games.count(
+        game => game == (player, :lost_to, other) or game == (other, :beat, player)
+      ),
+      draws: games.count(
+        game => game == (player, :drew_with, other) or game == (other, :drew_with, player)
+      ),
+    }
+
+    if tally != Tally {} { meetings.push(Meeting { opponent: @rating(other), tally }) }
+  }
+
+  meetings
+}
+
+fn Model.rate(edit self, games: [Game]) {
+  start = copy self
+  for player in Player.all {
+    meetings = start.meetings(player, games)
+    if meetings.is_empty() {
+      @age(player, 1)
+    } else {
+      @ratings[player] = judged(start.rating(player), meetings, @settings.min_uncertainty)
+    }
+  }
+}
+
+fn take_step(edit ladder: Ladder<Player>, edit model: Model, step: Step) {
+  match step {
+    :rate(offered) => {
+      games = offered.filter(((first, _, second)) => first != second)
+      var period = Period<Player>.new()
+      for (first, outcome, second) in games { period.add(first, outcome, second) }
+      ladder.rate(period)
+      model.rate(games)
+    }
+    :skip(periods) => {
+      ladder.skip(periods)
+      for player in Player.all { model.age(player, periods) }
+    }
+    :set(player, points, spread) => {
+      rating = Rating { strength: F64(points), uncertainty: F64(spread) }
+      ladder.set_rating(player, rating)
+      model.ratings[player] = rating
+    }
+    :remove(player) => {
+      ladder.remove(player)
+      _ = model.ratings.swap_remove(player)
+    }
+    :reload => ladder = json.decode<Ladder<Player>>(json.encode(ladder))
+  }
+}
+
+test "the ladder agrees with a plain model" (
+  start: Points,
+  limits: (Spread, Spread, Spread),
+  drift: Spread,
+  steps: List<Step>,
+) {
+  settings = Settings {
+    newcomer: Rating { strength: F64(start), uncertainty: F64(limits.0 + limits.1 + limits.2 + 1) },
+    provisional_above: F64(limits.0 + limits.1),
+    min_uncertainty: F64(limits.0),
+    drift: F64(drift),
+  }
+
+  var ladder = Ladder<Player>.new(settings), model = Model { settings }
+  for step in steps {
+    take_step(edit ladder, edit model, step)
+    for player in Player.all {
+      expect ladder.has(player) == model.ratings.has(player)
+      expect ladder.rating(player) == model.rating(player)
+    }
+  }
+}
