@@ -6,9 +6,9 @@ fn against(strength: F64, uncertainty: Uncertainty, tally: Tally) -> Meeting {
   Meeting { opponent: Rating { strength, uncertainty }, tally }
 }
 
-// How far one meeting moves a contestant who is rated 1500, give or take 100.
-fn moved_by(meeting: Meeting) -> F64 {
-  judged(Rating { strength: 1500.0, uncertainty: 100.0 }, [meeting], 0.0).strength - 1500.0
+// How far one meeting moves a contestant who is rated 1500.
+fn moved_by(meeting: Meeting, uncertainty: Uncertainty = 100.0) -> F64 {
+  judged(Rating { strength: 1500.0, uncertainty }, [meeting], 0.0).strength - 1500.0
 }
 
 // The example is from Mark Glickman's paper "The Glicko system", which gets 1464 and 151.4.
@@ -28,18 +28,37 @@ test "a few games give nearly what Glicko does" {
 type Gap = Int where 10 <= it <= 1000
 type Doubt = Int where 0 <= it <= 350
 
+// From the default floor to the default newcomer's.
+const own_uncertainties = [30.0, 100.0, 200.0, 350.0]
+
 test "a more surprising result moves a rating more" (gap: Gap, doubt: Doubt) {
   (up, down, unsure) = (1500.0 + F64(gap), 1500.0 - F64(gap), F64(doubt))
   (win, loss) = (Tally { wins: 1 }, Tally { losses: 1 })
-  expect moved_by(against(up, unsure, win)) > moved_by(against(down, unsure, win)) > 0.0
-  expect moved_by(against(down, unsure, loss)) < moved_by(against(up, unsure, loss)) < 0.0
+  for own in own_uncertainties {
+    expect moved_by(against(up, unsure, win), own) > moved_by(against(down, unsure, win), own) > 0.0
+    expect moved_by(against(down, unsure, loss), own)
+      < moved_by(against(up, unsure, loss), own)
+      < 0.0
+  }
 }
 
 test "an upset moves a rating more if the opponent is better known" (gap: Gap, doubt: Doubt) {
   (up, down, known, unknown) = (1500.0 + F64(gap), 1500.0 - F64(gap), F64(doubt), F64(doubt + 10))
   (win, loss) = (Tally { wins: 1 }, Tally { losses: 1 })
-  expect moved_by(against(up, known, win)) > moved_by(against(up, unknown, win))
-  expect moved_by(against(down, known, loss)) < moved_by(against(down, unknown, loss))
+  for own in own_uncertainties {
+    expect moved_by(against(up, known, win), own) > moved_by(against(up, unknown, win), own)
+    expect moved_by(against(down, known, loss), own) < moved_by(against(down, unknown, loss), own)
+  }
+}
+
+// These are the limits of that rule, which NOTES.md gives. The winner ends so far ahead that the
+// wins are no longer surprising, and it takes a longer lead to be as sure of beating an unknown.
+test "wins that carry a rating far past the opponents' move it more if they're less known" {
+  win = Tally { wins: 1 }
+  (known, unknown) = (against(1600.0, 30.0, win), against(1600.0, 350.0, win))
+  expect judged(newcomer, List.filled(5, known), 0.0).strength.is_near(1939.0, 1.0)
+  expect judged(newcomer, List.filled(5, unknown), 0.0).strength.is_near(1965.0, 1.0)
+  expect moved_by(known, 1000.0) < moved_by(unknown, 1000.0)
 }
 
 test "a draw moves a rating toward the opponent's" {
@@ -92,6 +111,19 @@ test "only winning never costs strength, and only losing never adds any" (
 
 test "the order of the meetings doesn't change a bit" (before: Rating, meetings: List<Meeting>) {
   expect judged(before, meetings, 0.0) == judged(before, meetings.reversed(), 0.0)
+}
+
+test "the order doesn't change a bit when opponents have the same strength" (
+  games: List<(Bool, Bool, Bool, Bool)>,
+) {
+  meetings = games.map(
+    ((is_known, won, lost, drew)) => against(1600.0, if is_known { 30.0 } else { 350.0 }, Tally {
+      wins: Int(won),
+      losses: Int(lost),
+      draws: Int(drew),
+    })
+  )
+  expect judged(newcomer, meetings, 0.0) == judged(newcomer, meetings.reversed(), 0.0)
 }
 
 // The model in the notation of Glickman's paper, solved by nothing but bisection.
@@ -151,6 +183,31 @@ test "the search finds what plain bisection does" (
   plain = plain_judged(before, meetings)
   expect found.strength.is_near(plain.strength, 1e-6)
   expect found.uncertainty.is_near(plain.uncertainty, 1e-6)
+}
+
+// How much better the results were than a contestant of exactly this strength would expect.
+fn excess_score(strength: F64, meeting: Meeting) -> F64 {
+  Tally { wins, losses, draws } = meeting.tally
+  score = (F64(wins) + F64(draws) / 2.0) / F64(wins + losses + draws)
+  score - Rating { strength, uncertainty: 0.0 }.win_probability(meeting.opponent)
+}
+
+test "a rating never moves past what all of its results show" (
+  own: (Points, Spread),
+  games: List<(Points, Spread, u16, u16, u8)>,
+) {
+  before = Rating { strength: F64(own.0), uncertainty: F64(own.1) }
+  meetings = games
+    .map(((points, spread, wins, losses, draws)) => against(F64(points), F64(spread), Tally {
+      wins,
+      losses,
+      draws,
+    }))
+    .filter(meeting => meeting.tally != Tally {})
+  after = judged(before, meetings, 0.0).strength
+  excesses = meetings.map(meeting => excess_score(after, meeting))
+  if after > before.strength { expect excesses.any(excess => excess >= -1e-9) }
+  if after < before.strength { expect excesses.any(excess => excess <= 1e-9) }
 }
 
 test "the search ends in the right place from the widest range" {
