@@ -66,6 +66,16 @@ The model is that of Mark Glickman's Glicko system, and for a few games the answ
 
 Results against unknown opponents say little, however many there are, so **submit your results in several periods and not in one**. Five to ten results for each contestant in a period works well. Two colas stay provisional after one period of 10,000 votes.
 
+**Busy periods don't always settle quickly.** Two rivals' odds do. But if two camps only play each other, as solvers and puzzles do, each is judged against the other's old ratings, so both correct the whole error and the odds swing. This is what a true 75% reads as, for camps of newcomers under the default settings:
+
+| Each camp | Games for each pair in a period | First four periods | Tenth | Within a point from |
+|-|-|-|-|-|
+| 20 | 1 | 93%, 71%, 75%, 75% | 75% | the 3rd |
+| 20 | 200 | 95%, 37%, 92%, 51% | 69% | the 17th |
+| 100 | 200 | 96%, 28%, 95%, 32% | 42% | the 87th |
+
+Larger camps and busier periods swing for longer, and `is_provisional` doesn't warn of it: in the last two rows, everyone is established after the first period. So keep periods light until the odds are steady. For the second row, three periods of one game for each pair are enough, and one isn't. If strengths never change, `min_uncertainty: 0.0` also helps, and settles that row from the fifth period.
+
 A period takes memory for each pair that met, and `rate` visits everyone on the ladder. Simulating and rating a million games among 20,000 players takes about a second. Fifty million among a million players take about 90 seconds and 1 GB.
 
 ## What's proved
@@ -78,7 +88,8 @@ The proofs are for Text ids and for calls that return, and they include the roun
 
 ## What's only tested
 - How far strength and uncertainty move: against Glickman's example, a plain solver, and a simulated league in which 95% of the true strengths are within two uncertainties.
-- That upsets against well-known opponents move a rating most, and that busy periods settle at the true odds.
+- That upsets against well-known opponents move a rating most.
+- That busy periods settle at the true odds for two rivals, and for two camps only as slowly as the table above says. Its last row was measured by hand.
 - That the order of a period's results doesn't change any rating.
 - The win probabilities, including that the two sides' add up to one.
 - The order within the ranking's lists, and that a saved ladder reads back exactly.

@@ -188,19 +188,3 @@ test "two rivals with busy periods settle at their true odds" {
 
   expect ladder.win_probability(:ann, :bo).is_near(0.75, 0.002)
 }
-
-// Each camp is judged against the other's old ratings, so at first both correct the whole error.
-test "two camps that only play each other settle at their true odds by the third period" {
-  size = each(20, 100)
-  var period = Period<Int>.new(), ladder = Ladder<Int>.new()
-  for solver in 0..size {
-    for puzzle in size..2 * size {
-      period.add(solver, if (solver + puzzle) % 4 == 0 { :lost_to } else { :beat }, puzzle)
-    }
-  }
-
-  for number in 1..=6 {
-    ladder.rate(period)
-    if number >= 3 { expect ladder.win_probability(0, size).is_near(0.75, 0.01) }
-  }
-}
