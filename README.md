@@ -79,19 +79,27 @@ Larger camps and busier periods swing for longer, and `is_provisional` doesn't w
 A period takes memory for each pair that met, and `rate` visits everyone on the ladder. Simulating and rating a million games among 20,000 players takes about a second. Fifty million among a million players take about 90 seconds and 1 GB.
 
 ## What's proved
-The proofs are for Text ids and for calls that return, and they include the rounding of floats.
+The proofs are for Text ids, for any settings and for calls that return, and they include the rounding of floats.
 - A period counts each result once for each side, and its total wins equal its total losses.
-- A new rating is worked out from just the contestant's own results, the settings and the ratings held when the period began.
+- A new rating is worked out from just the contestant's own results, the settings and the ratings held when the period began. That it's the right rating is only tested.
 - A contestant who only won never loses strength, and one who only lost never gains any.
-- Playing never raises uncertainty. Absence never lowers it, and never changes strength.
+- Playing never raises uncertainty, and never takes it below `min_uncertainty`.
+- Absence never changes strength, and never lowers uncertainty. It adds the drift until a newcomer's uncertainty is reached, and no further. The proof takes std's `hypot` as it is, so the amounts are tested too.
+- Anyone who isn't on the ladder has the `newcomer` setting's rating, and is provisional.
+- Setting or removing one contestant's rating changes nobody else's.
+- A pairing's chance is worked out from those two contestants' ratings. The formula is only tested.
 - The ranking lists everyone exactly once with their rating, and as provisional exactly when they're over the limit.
+- Each listed cautious strength is the strength less `caution` uncertainties, and each list has the highest first. The order of ties is only tested.
 
 ## What's only tested
+The prover can't follow `exp`, so no proof says how far results move a rating, or even that they do.
 - How far strength and uncertainty move: against Glickman's example, a plain solver, and a simulated league in which 95% of the true strengths are within two uncertainties.
-- That upsets against well-known opponents move a rating most.
+- That the ladder judges each contestant against the right opponents' ratings: against a plain model, under generated settings.
+- That a rating never moves past what all of its results show, given the opponents' starting ratings.
+- That an upset against a well-known opponent moves a rating most, for one game and for uncertainties up to 350. NOTES.md says where that stops.
 - That busy periods settle at the true odds for two rivals, and for two camps only as slowly as the table above says. Its last row was measured by hand.
 - That the order of a period's results doesn't change any rating.
 - The win probabilities, including that the two sides' add up to one.
-- The order within the ranking's lists, and that a saved ladder reads back exactly.
+- The order of ties in the ranking, and that a saved ladder reads back exactly.
 
 That every strength is finite and every uncertainty is in range is checked as the program runs.
