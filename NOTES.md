@@ -17,6 +17,7 @@
 
 ## Other rules
 - Strength isn't conserved. In a game between an uncertain contestant and a well-known one, the first moves further.
+- Two contestants tie exactly if they began level, met the same opponents as often, and scored the same against each set of opponents who are equally well known and were met equally often. So do newcomers with the same points in a round robin.
 - Contestants who tie in the ranking are listed in the order that they joined, except that a removal moves the last one into the gap.
 - Results leave alone an uncertainty that was set below `min_uncertainty`, and absence leaves alone one that was set above a newcomer's.
 - The ladder doesn't remember periods, so one that's rated twice counts twice.

@@ -100,6 +100,7 @@ The prover can't follow `exp`, so no proof says how far results move a rating, o
 - That busy periods settle at the true odds for two rivals, and for two camps only as slowly as the table above says. Its last row was measured by hand.
 - That the order of a period's results doesn't change any rating.
 - The win probabilities, including that the two sides' add up to one.
+- That equals who score the same against equally well-known opponents tie exactly, as in a round robin of newcomers.
 - The order of ties in the ranking, and that a saved ladder reads back exactly.
 
 That every strength is finite and every uncertainty is in range is checked as the program runs.

@@ -10,6 +10,11 @@ import ./rating { Rating, Uncertainty, log_odds_slope, probability }
 // All of a contestant's results against one opponent, and the rating that the opponent began with.
 pub data Meeting { opponent: Rating, tally: Tally }
 
+// A meeting with what the search needs to know of it: how much a point of lead adds to the log
+// odds, and what each of its games counts for.
+type Weighed { opponent: Rating, tally: Tally, slope: F64, weight: F64 }
+  claim @slope >= 0.0 and 0.0 <= @weight <= 1.0
+
 // A meeting in the form that the search needs. `won` and `lost` are weighted counts of games, and a
 // draw adds half to each.
 type Evidence { lead: F64, slope: F64, won: F64, lost: F64 }
@@ -28,8 +33,7 @@ pub fn judged(before: Rating, meetings: [Meeting], floor: Uncertainty) -> Rating
   claim result.uncertainty <= before.uncertainty
   claim result.uncertainty >= min(before.uncertainty, floor)
 
-  // Floats that are added in another order can round differently, and would break a true tie.
-  evidence = meetings.sorted_by(sort_key).map(meeting => evidence_of(meeting, before))
+  evidence = evidence_of(meetings, before)
   variance = before.uncertainty * before.uncertainty
   shift = likeliest_shift(evidence, variance)
   narrowed = before.uncertainty / (1.0 + variance * fit_at(shift, evidence).information).sqrt()
@@ -39,24 +43,56 @@ pub fn judged(before: Rating, meetings: [Meeting], floor: Uncertainty) -> Rating
   }
 }
 
-fn sort_key(meeting: Meeting) -> (F64, F64, Int, Int, Int) {
-  Meeting { opponent, tally } = meeting
-  (opponent.strength, opponent.uncertainty, tally.wins, tally.losses, tally.draws)
+// Floats round differently when they're added in another order or split up another way, which would
+// break a true tie. So the evidence is the same for any order of the meetings, and for any results
+// that have the same total in each pool of games that count alike.
+fn evidence_of(meetings: [Meeting], own: Rating) -> List<Evidence> {
+  claim if meetings.all(meeting => meeting.tally.has_only_wins()) {
+    result.all(item => item.lost == 0.0)
+  }
+
+  claim if meetings.all(meeting => meeting.tally.has_only_losses()) {
+    result.all(item => item.won == 0.0)
+  }
+
+  var ordered = meetings.map(weighed)
+  ordered.sort_by(it => (it.slope, it.weight, it.opponent.strength, it.tally.games()))
+  ordered.chunks_by(it => (it.slope, it.weight)).flat_map(pool => pooled_evidence(pool, own))
 }
 
-fn evidence_of(meeting: Meeting, own: Rating) -> Evidence {
-  claim if meeting.tally.has_only_wins() { result.lost == 0.0 }
-  claim if meeting.tally.has_only_losses() { result.won == 0.0 }
-
+fn weighed(meeting: Meeting) -> Weighed {
   Meeting { opponent, tally } = meeting
   slope = log_odds_slope(opponent.uncertainty)
-  weight = rematch_weight(tally.wins + tally.losses + tally.draws, slope * opponent.uncertainty)
-  Evidence {
-    lead: own.strength - opponent.strength,
+  Weighed {
+    opponent,
+    tally,
     slope,
-    won: weight * (F64(tally.wins) + F64(tally.draws) / 2.0),
-    lost: weight * (F64(tally.losses) + F64(tally.draws) / 2.0),
+    weight: rematch_weight(tally.games(), slope * opponent.uncertainty),
   }
+}
+
+// Gives each meeting the pool's average score. That fits any strength just as the real results do,
+// since the pull depends only on the total score, and not on whom it was scored against.
+fn pooled_evidence(pool: [Weighed], own: Rating) -> List<Evidence> {
+  claim if pool.all(it => it.tally.has_only_wins()) { result.all(item => item.lost == 0.0) }
+  claim if pool.all(it => it.tally.has_only_losses()) { result.all(item => item.won == 0.0) }
+
+  // These are whole numbers of half points, so that they add up exactly.
+  halves_won = pool.sum(it => i128(2 * it.tally.wins + it.tally.draws))
+  halves_lost = pool.sum(it => i128(2 * it.tally.losses + it.tally.draws))
+  (share_won, share_lost) = (share(halves_won, halves_lost), share(halves_lost, halves_won))
+  pool.map(it => Evidence {
+    lead: own.strength - it.opponent.strength,
+    slope: it.slope,
+    won: it.weight * F64(it.tally.games()) * share_won,
+    lost: it.weight * F64(it.tally.games()) * share_lost,
+  })
+}
+
+type Share = F64 where 0.0 <= it <= 1.0
+
+fn share(part: i128, rest: i128) -> Share {
+  if part == 0 { 0.0 } else { F64(part) / F64(part + rest) }
 }
 
 // What each of several games against one opponent counts for. They all share the error in that

@@ -8,6 +8,8 @@ pub type Outcome = beat | lost_to | drew_with
 
 pub data Tally { wins: Size = 0, losses: Size = 0, draws: Size = 0 }
 
+internal fn Tally.games(self) -> Int { @wins + @losses + @draws }
+
 // Each result is counted twice, once under each contestant and then under that one's opponent.
 type Tallies<Id: Key + Copy + Owned> = Map<Id, Map<Id, Tally>>
 
