@@ -66,6 +66,8 @@ The model is that of Mark Glickman's Glicko system, and for a few games the answ
 
 Results against unknown opponents say little, however many there are, so **submit your results in several periods and not in one**. Five to ten results for each contestant in a period works well. Two colas stay provisional after one period of 10,000 votes.
 
+**If strengths really change, raise `min_uncertainty`.** Unlike in Glicko, only those who are absent get the drift, so a regular's rating moves slowly and looks surer than it is. Say that strengths wander by 35 points a period, and everyone plays eight games in each. After 50 periods, the default floor lists them as ± 30, though they're typically 150 points off, and only a third are within two uncertainties. With `min_uncertainty: 80.0`, they're 85 points off and about 95% are.
+
 **Busy periods don't always settle quickly.** Two rivals' odds do. But if two camps only play each other, as solvers and puzzles do, each is judged against the other's old ratings, so both correct the whole error and the odds swing. This is what a true 75% reads as, for camps of newcomers under the default settings:
 
 | Each camp | Games for each pair in a period | First four periods | Tenth | Within a point from |
@@ -93,7 +95,7 @@ The proofs are for Text ids, for any settings and for calls that return, and the
 
 ## What's only tested
 The prover can't follow `exp`, so no proof says how far results move a rating, or even that they do.
-- How far strength and uncertainty move: against Glickman's example, a plain solver, and a simulated league in which 95% of the true strengths are within two uncertainties.
+- How far strength and uncertainty move: against Glickman's example, a plain solver, and a simulated league in which 95% of the true strengths are within two uncertainties. Those strengths never change, and for ones that wander it takes a higher floor, as above.
 - That the ladder judges each contestant against the right opponents' ratings: against a plain model, under generated settings.
 - That a rating never moves past what all of its results show, given the opponents' starting ratings.
 - That an upset against a well-known opponent moves a rating most, for one game and for uncertainties up to 350. NOTES.md says where that stops.

@@ -1,0 +1,60 @@
+// Tests a league of regulars whose true strengths wander as far as the default `drift` says. Only
+// absence adds uncertainty, so nothing but the floor lets their ratings keep up. README.md and
+// NOTES.md quote these figures, so change them together.
+import random
+import ratings { Ladder, Period, Settings }
+
+const players = 500
+
+// The typical size of an error and of an uncertainty, and the share of the true strengths that are
+// within two uncertainties, which is 95% if those are honest.
+data Accuracy { error: F64, uncertainty: F64, covered: F64 }
+
+// Pairs everyone off at random, and plays one game for each pair.
+fn play_round(edit period: Period<Int>, strengths: [F64], edit rng: random.Rng) {
+  var order = List.filled_by(players, player => player)
+  rng.shuffle(edit order)
+  for at in 0..players by 2 {
+    (first, second) = (order[at], order[at + 1])
+    chance = 1.0 / (1.0 + F64(10).pow((strengths[second] - strengths[first]) / 400.0))
+    period.add(first, if rng.chance(chance) { :beat } else { :lost_to }, second)
+  }
+}
+
+// Rates 50 periods, with eight games for everyone in each.
+fn accuracy_after_a_year(settings: Settings) -> Accuracy {
+  var rng = random.new(1), ladder = Ladder<Int>.new(settings)
+  var strengths = List.filled_by(players, _ => 1500.0 + 300.0 * rng.normal())
+  for _ in 0..50 {
+    for edit strength in strengths { strength += settings.drift * rng.normal() }
+    var period = Period<Int>.new()
+    for _ in 0..8 { play_round(edit period, strengths, edit rng) }
+    ladder.rate(period)
+  }
+
+  var squared_errors = 0.0, uncertainties = 0.0, covered = 0
+  for player, strength in strengths {
+    rating = ladder.rating(player)
+    squared_errors += (rating.strength - strength).powi(2)
+    uncertainties += rating.uncertainty
+    if (rating.strength - strength).abs() <= 2.0 * rating.uncertainty { covered += 1 }
+  }
+
+  Accuracy {
+    error: (squared_errors / F64(players)).sqrt(),
+    uncertainty: uncertainties / F64(players),
+    covered: F64(covered) / F64(players),
+  }
+}
+
+test "under the default floor, regulars who wander are much less well known than they're listed" {
+  accuracy = accuracy_after_a_year(Settings {})
+  expect accuracy.uncertainty.is_near(30.0, 1.0) and accuracy.error.is_near(150.0, 10.0)
+  expect accuracy.covered.is_near(0.33, 0.04)
+}
+
+test "a floor of 80 keeps up with them, and their uncertainties are honest" {
+  accuracy = accuracy_after_a_year(Settings { min_uncertainty: 80.0 })
+  expect accuracy.uncertainty.is_near(80.0, 1.0) and accuracy.error.is_near(85.0, 5.0)
+  expect accuracy.covered.is_near(0.95, 0.02)
+}
