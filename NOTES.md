@@ -3,8 +3,8 @@
 ## Open questions about the spec
 - **Where are wins and losses counted, if only a strength and an uncertainty are kept for each contestant?** We count them in the period, which the caller owns. The ladder keeps no lifetime record.
 - **Does a contestant who plays also become less certain as time passes?** We take the spec at its word, so only absence adds uncertainty. A floor under the uncertainty keeps a regular's rating from freezing, but the default floor is too low for the default drift. If strengths really wander by 35 points a period, then after 50 periods of eight games regulars are listed as ± 30 and are typically 150 points off. README.md says to raise the floor to 80 for such a league. Glicko instead adds the drift for everyone, which makes the uncertainties honest here. But playing could then raise an uncertainty, and someone with one game in every period would stay provisional for good, at about ± 135.
-- **Is it acceptable that the odds between two camps that only play each other, such as solvers and puzzles, can swing for many periods?** Each camp is judged against the other's starting ratings, as the spec asks, so both correct the whole error. With one game for each pair of newcomers, a true 75% settles by the third period. With camps of 20 and 200 games for each pair, it reads 95%, 37%, 92%, 51%, is still 69% after the tenth period, and is within a point only from the 17th. With camps of 100 it takes 87 periods. Nobody is provisional meanwhile, though the weaker camp is the favorite at times. We keep the spec's rule, and README.md says how to avoid the swings. Damping them would change the ratings that busy periods give.
-- **Should wins against well-known opponents move a rating most even when they carry it far past those opponents?** We take "surprising" to mean one upset, where they do for any uncertainty up to a default newcomer's. Beyond that it can reverse, since it takes a longer lead to be as sure of beating an unknown. A newcomer who beats five opponents rated 1600 reaches 1939 if they're ± 30, and 1965 if they're ± 350. One win can do the same to a contestant whose own uncertainty is 500 or more.
+- **Is it acceptable that the odds between two camps that only play each other, such as solvers and puzzles, can swing for many periods?** Each camp is judged against the other's starting ratings, as the spec asks, so both correct the whole error. With one game for each pair of newcomers, a true 75% settles by the third period in camps of up to 100, but reads 96%, 41%, 89%, 60% in camps of 1,000. With camps of 20 and 200 games for each pair, it reads 95%, 37%, 92%, 51%, is still 69% after the tenth period, and is within a point only from the 17th. With camps of 100 it takes 87 periods. Nobody is provisional meanwhile, though the weaker camp is the favorite at times. We keep the spec's rule, and README.md says how to avoid the swings. Damping them would change the ratings that busy periods give.
+- **Should wins against well-known opponents move a rating most even when they carry it far past those opponents?** We take "surprising" to mean one upset, where they do for any uncertainty up to a default newcomer's. Beyond that it can reverse, since it takes a longer lead to be as sure of beating an unknown. A newcomer who beats five opponents rated 1600 reaches 1939 if they're ± 30, and 1965 if they're ± 350. One win can do the same to a contestant whose own uncertainty is over 400.
 
 ## Rules that must always hold
 1. Every result in a period is judged against the ratings held when it began, so the order of the results doesn't affect any rating.

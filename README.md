@@ -68,15 +68,16 @@ Results against unknown opponents say little, however many there are, so **submi
 
 **If strengths really change, raise `min_uncertainty`.** Unlike in Glicko, only those who are absent get the drift, so a regular's rating moves slowly and looks surer than it is. Say that strengths wander by 35 points a period, and everyone plays eight games in each. After 50 periods, the default floor lists them as ± 30, though they're typically 150 points off, and only a third are within two uncertainties. With `min_uncertainty: 80.0`, they're 85 points off and about 95% are.
 
-**Busy periods don't always settle quickly.** Two rivals' odds do. But if two camps only play each other, as solvers and puzzles do, each is judged against the other's old ratings, so both correct the whole error and the odds swing. This is what a true 75% reads as, for camps of newcomers under the default settings:
+**Busy periods don't always settle quickly.** Two rivals' odds do unless they're lopsided: a true 99% reads as 88% at first, and is within a point from the 11th period. If two camps only play each other, as solvers and puzzles do, each is judged against the other's old ratings, so both correct the whole error and the odds swing. This is what a true 75% reads as, for camps of newcomers under the default settings:
 
 | Each camp | Games for each pair in a period | First four periods | Tenth | Within a point from |
 |-|-|-|-|-|
 | 20 | 1 | 93%, 71%, 75%, 75% | 75% | the 3rd |
 | 20 | 200 | 95%, 37%, 92%, 51% | 69% | the 17th |
 | 100 | 200 | 96%, 28%, 95%, 32% | 42% | the 87th |
+| 1,000 | 1 | 96%, 41%, 89%, 60% | 73% | the 11th |
 
-Larger camps and busier periods swing for longer, and `is_provisional` doesn't warn of it: in the last two rows, everyone is established after the first period. So keep periods light until the odds are steady. For the second row, three periods of one game for each pair are enough, and one isn't. If strengths never change, `min_uncertainty: 0.0` also helps, and settles that row from the fifth period.
+Larger camps and busier periods swing for longer, and `is_provisional` doesn't warn of it: in all but the first row, everyone is established after the first period. So keep each contestant's games in a period few until the odds are steady. For the second row, three periods of one game for each pair are enough, and one isn't. If strengths never change, `min_uncertainty: 0.0` also helps, and settles that row from the fifth period.
 
 A period takes memory for each pair that met, and `rate` visits everyone on the ladder. Simulating and rating a million games among 20,000 players takes about a second. Fifty million among a million players take about 90 seconds and 1 GB.
 
@@ -99,7 +100,7 @@ The prover can't follow `exp`, so no proof says how far results move a rating, o
 - That the ladder judges each contestant against the right opponents' ratings: against a plain model, under generated settings.
 - That a rating never moves past what all of its results show, given the opponents' starting ratings.
 - That an upset against a well-known opponent moves a rating most, for one game and for uncertainties up to 350. NOTES.md says where that stops.
-- That busy periods settle at the true odds for two rivals, and for two camps only as slowly as the table above says. Its last row was measured by hand.
+- That busy periods settle at the true odds for two rivals, and for two camps only as slowly as the table above says. Its last two rows were measured by hand.
 - That the order of a period's results doesn't change any rating.
 - The win probabilities, including that the two sides' add up to one.
 - That equals who score the same against equally well-known opponents tie exactly, as in a round robin of newcomers.

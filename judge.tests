@@ -59,6 +59,11 @@ test "wins that carry a rating far past the opponents' move it more if they're l
   expect judged(newcomer, List.filled(5, known), 0.0).strength.is_near(1939.0, 1.0)
   expect judged(newcomer, List.filled(5, unknown), 0.0).strength.is_near(1965.0, 1.0)
   expect moved_by(known, 1000.0) < moved_by(unknown, 1000.0)
+
+  // For one win against an equal, it starts to reverse at an own uncertainty between 400 and 450.
+  (sure, less_sure) = (against(1500.0, 0.0, win), against(1500.0, 5.0, win))
+  expect moved_by(sure, 400.0) > moved_by(less_sure, 400.0)
+  expect moved_by(sure, 450.0) < moved_by(less_sure, 450.0)
 }
 
 test "a draw moves a rating toward the opponent's" {

@@ -31,7 +31,7 @@ fn busy_chances(edit ladder: Ladder<Int>, periods: Int) -> List<F64> {
 
 fn is_settled(chance: F64) -> Bool { chance.is_near(75.0, 1.0) }
 
-test "with one game for each pair, two camps settle at their true odds by the third period" {
+test "with one game for each pair, camps of up to 100 settle by the third period" {
   size = each(20, 100)
   period = camps_period(size, 1)
   var ladder = Ladder<Int>.new()
@@ -46,6 +46,15 @@ test "even one game for each pair overshoots at first" {
   for chance in [93.0, 71.0, 75.0, 75.0] {
     ladder.rate(camps_period(20, 1))
     expect (100.0 * ladder.win_probability(0, 20)).round() == chance
+  }
+}
+
+test "larger camps swing for longer, even with one game for each pair" {
+  period = camps_period(400, 1)
+  var ladder = Ladder<Int>.new()
+  for chance in [96.0, 62.0, 79.0, 73.0, 75.0] {
+    ladder.rate(period)
+    expect (100.0 * ladder.win_probability(0, 400)).is_near(chance, 0.6)
   }
 }
 

@@ -188,3 +188,18 @@ test "two rivals with busy periods settle at their true odds" {
 
   expect ladder.win_probability(:ann, :bo).is_near(0.75, 0.002)
 }
+
+test "two rivals' lopsided odds are understated for many periods, while both are provisional" {
+  results = List.filled(9900, (Player.ann, Outcome.beat, Player.bo))
+    + List.filled(100, (Player.bo, Outcome.beat, Player.ann))
+  period = period_of(results)
+  var ladder = Ladder<Player>.new(), chances = List<F64>()
+  for _ in 0..20 {
+    ladder.rate(period)
+    chances.push(100.0 * ladder.win_probability(:ann, :bo))
+  }
+
+  expect chances.is_sorted() and chances[0].round() == 88.0
+  expect chances[9] < 98.0 < chances[10] and chances[19] < 99.0
+  expect ladder.ranking().established.is_empty()
+}
