@@ -39,7 +39,7 @@ pub fn Ladder.rating(self, contestant: Id) -> Rating {
 }
 
 // Adds a contestant or replaces their rating, such as with one that they earned elsewhere. Results
-// don't move a rating whose uncertainty is 0.
+// don't move a rating whose uncertainty is 0, but absence adds the drift to that one too.
 pub fn Ladder.set_rating(edit self, contestant: Id, rating: Rating) {
   claim identical(@settings, old @settings)
   claim @has(contestant) and identical(@rating(contestant), rating)

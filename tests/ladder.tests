@@ -169,6 +169,18 @@ test "with no drift, absence changes nothing" (rating: Rating, periods: Size) {
   expect ladder.rating(:ann) == rating
 }
 
+test "a rating with no uncertainty stays fixed only until its first absence" {
+  anchor = Rating { strength: 2000.0, uncertainty: 0.0 }
+  upset = period_of([(:bo, :beat, :ann)])
+  var ladder = Ladder<Player>.new()
+  ladder.set_rating(:ann, anchor)
+  ladder.rate(upset)
+  expect ladder.rating(:ann) == anchor
+  ladder.skip(1)
+  ladder.rate(upset)
+  expect ladder.rating(:ann).strength < anchor.strength
+}
+
 test "a regular's uncertainty settles at the floor" {
   var ladder = Ladder<Player>.new(Settings { min_uncertainty: 60.0 })
   for _ in 0..100 { ladder.rate(period_of([(:ann, :drew_with, :bo)])) }
