@@ -79,7 +79,7 @@ Results against unknown opponents say little, however many there are, so **submi
 
 Larger camps and busier periods swing for longer, and `is_provisional` doesn't warn of it: in all but the first row, everyone is established after the first period. So keep each contestant's games in a period few until the odds are steady. For the second row, three periods of one game for each pair are enough, and one isn't. If strengths never change, `min_uncertainty: 0.0` also helps, and settles that row from the fifth period.
 
-A period takes memory for each pair that met, and `rate` visits everyone on the ladder. Simulating and rating a million games among 20,000 players takes about a second. Fifty million among a million players take about 90 seconds and 1 GB.
+A period takes memory for each pair that met, and `rate` visits everyone on the ladder. Simulating and rating a million games among 20,000 players takes about a second. Fifty million among a million players take about 100 seconds and 1 GB.
 
 ## What's proved
 The proofs are for Text ids, for any settings and for calls that return, and they include the rounding of floats.
@@ -103,7 +103,7 @@ The prover can't follow `exp`, so no proof says how far results move a rating, o
 - That busy periods settle at the true odds for two rivals, and for two camps only as slowly as the table above says. Its last two rows were measured by hand.
 - That the order of a period's results doesn't change any rating.
 - The win probabilities, including that the two sides' add up to one.
-- That equals who score the same against equally well-known opponents tie exactly, as in a round robin of newcomers.
+- That newcomers with the same points in a round robin tie exactly, as do others in the cases that NOTES.md gives.
 - The order of ties in the ranking, and that a saved ladder reads back exactly.
 
 That every strength is finite and every uncertainty is in range is checked as the program runs.
