@@ -1,10 +1,8 @@
 # Notes
 
 ## Open questions about the spec
-- **Where are wins and losses counted, if only a strength and an uncertainty are kept for each contestant?** We count them in the period, which the caller owns. The ladder keeps no lifetime record.
 - **Does a contestant who plays also become less certain as time passes?** We take the spec at its word, so only absence adds uncertainty. A floor under the uncertainty keeps a regular's rating from freezing, but the default floor is too low for the default drift. If strengths really wander by 35 points a period, then after 50 periods of eight games regulars are listed as ± 30 and are typically 150 points off. README.md says to raise the floor to 80 for such a league. Glicko instead adds the drift for everyone, which makes the uncertainties honest here. But playing could then raise an uncertainty, and someone with one game in every period would stay provisional for good, at about ± 135.
 - **Is it acceptable that the odds between two camps that only play each other, such as solvers and puzzles, can swing for many periods?** Each camp is judged against the other's starting ratings, as the spec asks, so both correct the whole error. With one game for each pair of newcomers, a true 75% settles by the third period in camps of up to 100, but reads 96%, 41%, 89%, 60% in camps of 1,000. With camps of 20 and 200 games for each pair, it reads 95%, 37%, 92%, 51%, is still 69% after the tenth period, and is within a point only from the 17th. With camps of 100 it takes 87 periods. Nobody is provisional meanwhile, though the weaker camp is the favorite at times. We keep the spec's rule, and README.md says how to avoid the swings. Damping them would change the ratings that busy periods give.
-- **Should wins against well-known opponents move a rating most even when they carry it far past those opponents?** We take "surprising" to mean one upset, where they do for any uncertainty up to a default newcomer's. Beyond that it can reverse, since it takes a longer lead to be as sure of beating an unknown. A newcomer who beats five opponents rated 1600 reaches 1939 if they're ± 30, and 1965 if they're ± 350. One win can do the same to a contestant whose own uncertainty is over 400.
 
 ## Rules that must always hold
 1. Every result in a period is judged against the ratings held when it began, so the order of the results doesn't affect any rating.
@@ -12,10 +10,12 @@
 3. Absence changes only uncertainty, and never lowers it. Results never raise it.
 4. Total wins equal total losses, and the two sides' chances in a pairing add up to one.
 5. Anyone too uncertain is listed as provisional, and everyone is listed exactly once.
-6. Surprising results against well-known opponents move a rating most.
+6. Surprising results against well-known opponents move a rating most. This is about one game, for uncertainties up to 350.
 7. A busy period never throws a rating far past what its results show, given the opponents' starting ratings.
 
 ## Other rules
+- Wins and losses are counted in the period only. The ladder keeps no lifetime record.
+- Beyond the limits of rule 6, wins against unknown opponents can move a rating further. A newcomer who beats five opponents rated 1600 reaches 1939 if they're ± 30, and 1965 if they're ± 350. One win can do the same to a contestant whose own uncertainty is over 400.
 - Strength isn't conserved. In a game between an uncertain contestant and a well-known one, the first moves further.
 - Two contestants tie exactly if they began level, met the same opponents as often, and scored the same against each set of opponents who are equally well known and were met equally often. So do newcomers with the same points in a round robin.
 - Contestants who tie in the ranking are listed in the order that they joined, except that a removal moves the last one into the gap.
