@@ -12,6 +12,7 @@
 5. Anyone too uncertain is listed as provisional, and everyone is listed exactly once.
 6. Surprising results against well-known opponents move a rating most. This is about one game, for uncertainties up to 350.
 7. A busy period never throws a rating far past what its results show, given the opponents' starting ratings.
+8. A rating whose uncertainty is 0 changes only when it's set or removed.
 
 ## Other rules
 - Wins and losses are counted in the period only. The ladder keeps no lifetime record.
@@ -20,6 +21,5 @@
 - Two contestants tie exactly if they began level, met the same opponents as often, and scored the same against each set of opponents who are equally well known and were met equally often. So do newcomers with the same points in a round robin.
 - Contestants who tie in the ranking are listed in the order that they joined, except that a removal moves the last one into the gap.
 - Results leave alone an uncertainty that was set below `min_uncertainty`, and absence leaves alone one that was set above a newcomer's.
-- A rating that was set with an uncertainty of 0, as for a bot, stays fixed only while it plays in every period, or if `drift` is 0. One absence gives it an uncertainty, and results move it from then on.
 - The ladder doesn't remember periods, so one that's rated twice counts twice.
 - A strength has to be finite. An uncertainty, a drift or a caution has to be from 0 to 1,000,000, which keeps the arithmetic finite.

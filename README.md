@@ -46,7 +46,7 @@ A contestant's id can be any Map key that owns its data, such as a Text, an Int 
 | `win_probability(a, b)` | Returns the chance that `a` beats `b`, where a draw counts as half a win. |
 | `ranking()` | Returns two lists, `established` and `provisional`, each with the highest cautious strength first. |
 | `is_provisional(a)`, `has(a)`, `contestants()` | Say who is too uncertain to rank, and who is on the ladder. |
-| `set_rating(a, rating)`, `remove(a)` | Bring in a rating from elsewhere, or forget a contestant. |
+| `set_rating(a, rating)`, `remove(a)` | Bring in a rating from elsewhere, or forget a contestant. A rating with an uncertainty of 0 is fixed, as for a bot or a reference sample. |
 
 ## Settings
 Pass any of these to `new`, as in `Ladder<Text>.new(Settings { drift: 0.0, min_uncertainty: 0.0 })`, which suits things that never change, such as photos. Points are Elo's, so a lead of 400 means odds of ten to one, and an uncertainty is a standard deviation.
@@ -87,7 +87,8 @@ The proofs are for Text ids, for any settings and for calls that return, and the
 - A new rating is worked out from just the contestant's own results, the settings and the ratings held when the period began. That it's the right rating is only tested.
 - A contestant who only won never loses strength, and one who only lost never gains any.
 - Playing never raises uncertainty, and never takes it below `min_uncertainty`.
-- Absence never changes strength, and never lowers uncertainty. It adds the drift until a newcomer's uncertainty is reached, and no further. The proof takes std's `hypot` as it is, so the amounts are tested too.
+- Absence never changes strength, and never lowers uncertainty. Unless the rating is fixed, it adds the drift until a newcomer's uncertainty is reached, and no further. The proof takes std's `hypot` as it is, so the amounts are tested too.
+- A rating whose uncertainty is 0 is changed neither by results nor by absence.
 - Anyone who isn't on the ladder has the `newcomer` setting's rating, and is provisional.
 - Setting or removing one contestant's rating changes nobody else's.
 - A pairing's chance is worked out from those two contestants' ratings. The formula is only tested.

@@ -38,8 +38,8 @@ pub fn Ladder.rating(self, contestant: Id) -> Rating {
   @ratings.get(contestant) else @settings.newcomer
 }
 
-// Adds a contestant or replaces their rating, such as with one that they earned elsewhere. Results
-// don't move a rating whose uncertainty is 0, but absence adds the drift to that one too.
+// Adds a contestant or replaces their rating, such as with one that they earned elsewhere. A rating
+// whose uncertainty is 0 is fixed, and stays as it is until it's set again or removed.
 pub fn Ladder.set_rating(edit self, contestant: Id, rating: Rating) {
   claim identical(@settings, old @settings)
   claim @has(contestant) and identical(@rating(contestant), rating)
@@ -152,6 +152,8 @@ pub fn Ladder.rate(edit self, period: Period<Id>) {
     }
   }
 
+  claim every id: Id { stays_if_fixed(@rating(id), (old self).rating(id)) }
+
   // Nothing changes until everyone has been judged.
   played = @ratings_after(period)
 
@@ -192,8 +194,11 @@ fn Ladder.ratings_after(self, period: Period<Id>) -> Map<Id, Rating> {
 fn Ladder.rating_after(self, contestant: Id, opponents: Map<Id, Tally>) -> Rating {
   claim is_fair_change(result, @rating(contestant), opponents, @settings)
 
+  own = @rating(contestant)
+  if own.is_fixed() { return own }
+
   meetings = opponents.map((opponent, tally) => Meeting { opponent: @rating(opponent), tally })
-  judged(@rating(contestant), meetings, @settings.min_uncertainty)
+  judged(own, meetings, @settings.min_uncertainty)
 }
 
 // Lets some periods pass in which nobody played.
@@ -207,12 +212,16 @@ pub fn Ladder.skip(edit self, periods: Size) {
     }
   }
 
+  claim every id: Id { stays_if_fixed(@rating(id), (old self).rating(id)) }
+
   for _, edit rating in @ratings { rating = after_absence(rating, periods, @settings) }
 }
 
 fn after_absence(rating: Rating, periods: Size, settings: Settings) -> Rating {
   claim has_only_aged(result, rating, settings)
   claim has_drifted(result, rating, periods, settings)
+
+  if rating.is_fixed() { return rating }
 
   grown = rating.uncertainty.hypot(settings.drift * F64(periods).sqrt())
 
@@ -223,6 +232,10 @@ fn after_absence(rating: Rating, periods: Size, settings: Settings) -> Rating {
   }
 }
 
+spec fn stays_if_fixed(after: Rating, before: Rating) -> Bool {
+  before.uncertainty != 0.0 or after == before
+}
+
 // Absence costs no strength, adds no certainty, and makes nobody more uncertain than a newcomer.
 spec fn has_only_aged(after: Rating, before: Rating, settings: Settings) -> Bool {
   after.strength == before.strength
@@ -230,10 +243,12 @@ spec fn has_only_aged(after: Rating, before: Rating, settings: Settings) -> Bool
     and after.uncertainty <= max(before.uncertainty, settings.newcomer.uncertainty)
 }
 
-// Each period adds the drift's square to the uncertainty's, and only a newcomer's stops it.
+// Each period adds the drift's square to the uncertainty's, unless that's 0, and only a newcomer's
+// stops it.
 spec fn has_drifted(after: Rating, before: Rating, periods: Size, settings: Settings) -> Bool {
   spec unlimited = before.uncertainty.hypot(settings.drift * F64(periods).sqrt())
-  after.uncertainty == max(before.uncertainty, min(unlimited, settings.newcomer.uncertainty))
+  spec limited = max(before.uncertainty, min(unlimited, settings.newcomer.uncertainty))
+  after.uncertainty == if before.uncertainty == 0.0 { 0.0 } else { limited }
 }
 
 // Only winning costs no strength, only losing adds none, and playing adds no uncertainty, nor
@@ -250,4 +265,5 @@ spec fn is_fair_change<Id: Key + Copy + Owned>(
     and (not only_lost or after.strength <= before.strength)
     and after.uncertainty <= before.uncertainty
     and after.uncertainty >= min(before.uncertainty, settings.min_uncertainty)
+    and stays_if_fixed(after, before)
 }

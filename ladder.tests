@@ -19,7 +19,7 @@ fn Model.rating(self, player: Player) -> Rating { @ratings.get(player) else @set
 fn Model.age(edit self, player: Player, periods: Int) {
   rating = @ratings.get(player) else return
   limit = @settings.newcomer.uncertainty
-  if rating.uncertainty >= limit { return }
+  if rating.uncertainty == 0.0 or rating.uncertainty >= limit { return }
   grown = rating.uncertainty.hypot(@settings.drift * F64(periods).sqrt())
   @ratings[player] = Rating { ..rating, uncertainty: min(grown, limit) }
 }

@@ -13,6 +13,10 @@ pub type Uncertainty = F64 where 0.0 <= it <= 1e6, "must be from 0 to 1,000,000"
 
 pub data Rating is Json { strength: Strength, uncertainty: Uncertainty }
 
+// A rating with no uncertainty, as for a bot or a reference sample, is moved by neither results nor
+// time.
+internal fn Rating.is_fixed(self) -> Bool { @uncertainty == 0.0 }
+
 // The chance of beating the opponent, where a draw counts as half a win. The less that is known
 // about either side, the closer it is to a half.
 pub fn Rating.win_probability(self, opponent: Rating) -> F64 {

@@ -1,5 +1,5 @@
 // Tests the ladder as a user of the package sees it.
-import ratings { Ladder, Outcome, Period, Rating, Settings }
+import ratings { Ladder, Outcome, Period, Rating, Settings, Strength }
 
 type Player = ann | bo | cy | di | ed
 type Results = List<(Player, Outcome, Player)>
@@ -169,16 +169,27 @@ test "with no drift, absence changes nothing" (rating: Rating, periods: Size) {
   expect ladder.rating(:ann) == rating
 }
 
-test "a rating with no uncertainty stays fixed only until its first absence" {
-  anchor = Rating { strength: 2000.0, uncertainty: 0.0 }
-  upset = period_of([(:bo, :beat, :ann)])
-  var ladder = Ladder<Player>.new()
+test "a rating with no uncertainty is fixed, whether it plays or not" (
+  settings: Settings,
+  strength: Strength,
+  history: List<(Results, Size)>,
+) {
+  anchor = Rating { strength, uncertainty: 0.0 }
+  var ladder = Ladder<Player>.new(settings)
   ladder.set_rating(:ann, anchor)
-  ladder.rate(upset)
-  expect ladder.rating(:ann) == anchor
-  ladder.skip(1)
-  ladder.rate(upset)
-  expect ladder.rating(:ann).strength < anchor.strength
+  for (results, idle_periods) in history {
+    ladder.rate(period_of(results))
+    expect ladder.rating(:ann) == anchor
+    ladder.skip(idle_periods)
+    expect ladder.rating(:ann) == anchor
+  }
+}
+
+test "results never fix a rating, even with no floor" (rating: Rating, history: List<Results>) {
+  var ladder = Ladder<Player>.new(Settings { drift: 0.0, min_uncertainty: 0.0 })
+  ladder.set_rating(:ann, rating)
+  for results in history { ladder.rate(period_of(results)) }
+  expect (ladder.rating(:ann).uncertainty == 0.0) == (rating.uncertainty == 0.0)
 }
 
 test "a regular's uncertainty settles at the floor" {
