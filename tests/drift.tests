@@ -1,6 +1,5 @@
-// Tests a league of regulars whose true strengths wander as far as the default `drift` says. Only
-// absence adds uncertainty, so nothing but the floor lets their ratings keep up. README.md and
-// NOTES.md quote these figures, so change them together.
+// Tests that regulars' ratings stay honest when their true strengths wander as far as `drift` says.
+// README.md quotes the leagues' figures, so change them together.
 import random
 import ratings { Ladder, Period, Settings }
 
@@ -21,14 +20,14 @@ fn play_round(edit period: Period<Int>, strengths: [F64], edit rng: random.Rng) 
   }
 }
 
-// Rates 50 periods, with eight games for everyone in each.
-fn accuracy_after_a_year(settings: Settings) -> Accuracy {
+// Rates 50 periods, in each of which everyone plays this many games.
+fn accuracy_after_a_year(settings: Settings, games: Int) -> Accuracy {
   var rng = random.new(1), ladder = Ladder<Int>.new(settings)
   var strengths = List.filled_by(players, _ => 1500.0 + 300.0 * rng.normal())
   for _ in 0..50 {
     for edit strength in strengths { strength += settings.drift * rng.normal() }
     var period = Period<Int>.new()
-    for _ in 0..8 { play_round(edit period, strengths, edit rng) }
+    for _ in 0..games { play_round(edit period, strengths, edit rng) }
     ladder.rate(period)
   }
 
@@ -47,14 +46,17 @@ fn accuracy_after_a_year(settings: Settings) -> Accuracy {
   }
 }
 
-test "under the default floor, regulars who wander are much less well known than they're listed" {
-  accuracy = accuracy_after_a_year(Settings {})
-  expect accuracy.uncertainty.is_near(30.0, 1.0) and accuracy.error.is_near(150.0, 10.0)
-  expect accuracy.covered.is_near(0.33, 0.04)
+test "regulars' ratings keep up with strengths that wander by 35 points" {
+  accuracy = accuracy_after_a_year(Settings { drift: 35.0 }, 8)
+  expect accuracy.covered >= 0.9 and accuracy.error < 90.0
+}
+
+test "regulars' uncertainties are honest for strengths that wander by 20 points" {
+  expect accuracy_after_a_year(Settings { drift: 20.0 }, each(8, 1)).covered >= 0.9
 }
 
 test "a floor of 80 keeps up with them, and their uncertainties are honest" {
-  accuracy = accuracy_after_a_year(Settings { min_uncertainty: 80.0 })
+  accuracy = accuracy_after_a_year(Settings { min_uncertainty: 80.0 }, 8)
   expect accuracy.uncertainty.is_near(80.0, 1.0) and accuracy.error.is_near(85.0, 5.0)
   expect accuracy.covered.is_near(0.95, 0.02)
 }
