@@ -1,7 +1,7 @@
 // Tests that regulars' ratings stay honest when their true strengths wander as far as `drift` says.
 // README.md quotes the leagues' figures, so change them together.
 import random
-import ratings { Ladder, Period, Settings }
+import ratings { Ladder, Outcome, Period, Rating, Settings }
 
 const players = 500
 
@@ -59,4 +59,36 @@ test "a floor of 80 keeps up with them, and their uncertainties are honest" {
   accuracy = accuracy_after_a_year(Settings { min_uncertainty: 80.0 }, 8)
   expect accuracy.uncertainty.is_near(80.0, 1.0) and accuracy.error.is_near(85.0, 5.0)
   expect accuracy.covered.is_near(0.95, 0.02)
+}
+
+type Points = Int where 0 <= it <= 3000
+type Spread = Int where 1 <= it <= 350
+
+// The most that one game can add to the inverse of a variance, as an even game against an opponent
+// who is known exactly does. This is (ln(10) / 400)² / 4, rounded up.
+const most_from_one_game = 8.2843e-6
+
+test "nobody is listed as surer than the time that has passed and their games allow" (
+  drift: Spread,
+  starts: [(Points, Spread); 3],
+  history: List<List<(Bool, Outcome)>>,
+) {
+  var ladder = Ladder<Int>.new(Settings { drift: F64(drift), min_uncertainty: 0.0 })
+  for player, (points, spread) in starts {
+    ladder.set_rating(player, Rating { strength: F64(points), uncertainty: F64(spread) })
+  }
+
+  var least_variance = ladder.rating(0).uncertainty.powi(2)
+  for games in history {
+    var period = Period<Int>.new()
+    for (is_first, outcome) in games {
+      period.add(0, outcome, if is_first { 1 } else { 2 })
+    }
+
+    ladder.rate(period)
+
+    wandered = min(least_variance + F64(drift * drift), 350.0 * 350.0)
+    least_variance = 1.0 / (1.0 / wandered + F64(games.size) * most_from_one_game)
+    expect ladder.rating(0).uncertainty >= least_variance.sqrt() - 1e-9
+  }
 }
