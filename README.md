@@ -40,7 +40,7 @@ A contestant's id can be any Map key that owns its data, such as a Text, an Int 
 
 | On a `Ladder` | What it does |
 |-|-|
-| `rate(period)` | Folds in a period. New contestants join, and those who were absent become more uncertain. |
+| `rate(period)` | Folds in a period. New contestants join, everyone gets the period's drift, and results then move and narrow the ratings of those who played. |
 | `skip(n)` | Lets `n` periods pass in which nobody played. |
 | `rating(a)` | Returns a `strength` and an `uncertainty`. Anyone unknown has a newcomer's. |
 | `win_probability(a, b)` | Returns the chance that `a` beats `b`, where a draw counts as half a win. |
@@ -54,7 +54,7 @@ Pass any of these to `new`, as in `Ladder<Text>.new(Settings { drift: 0.0, min_u
 | Setting | Default | Meaning |
 |-|-|-|
 | `newcomer` | 1500 ± 350 | Where everyone starts. Absence never makes anyone more uncertain than this. |
-| `drift` | 35 | How far a strength wanders in a period. Each absence adds its square to the uncertainty's. |
+| `drift` | 35 | How far a strength wanders in a period. Each period adds its square to the uncertainty's, whether the contestant plays or not. |
 | `min_uncertainty` | 30 | Results take nobody below this, so that a regular's rating can still move. |
 | `provisional_above` | 110 | Anyone more uncertain is provisional. It has to be at least `min_uncertainty`, and below a newcomer's. |
 | `caution` | 2 | A cautious strength is the strength less this many uncertainties. |
@@ -66,9 +66,9 @@ The model is that of Mark Glickman's Glicko system, and for a few games the answ
 
 Results against unknown opponents say little, however many there are, so **submit your results in several periods and not in one**. Five to ten results for each contestant in a period works well. Two colas stay provisional after one period of 10,000 votes.
 
-**If strengths really change, raise `min_uncertainty`.** Unlike in Glicko, only those who are absent get the drift, so a regular's rating moves slowly and looks surer than it is. Say that strengths wander by 35 points a period, and everyone plays eight games in each. After 50 periods, the default floor lists them as ± 30, though they're typically 150 points off, and only a third are within two uncertainties. With `min_uncertainty: 80.0`, they're 85 points off and about 95% are.
+**Time passes for those who play too.** They first get the period's drift, just as absence would give it, and their results are then judged against the ratings that their opponents held when the period began. So a game that says little can leave someone more uncertain than before, though never more than absence would have. Set `drift` to how far strengths really wander. If that's 35 points a period and everyone plays eight games in each, ratings are typically about 75 points off, and about 95% of the true strengths are within two uncertainties.
 
-**Busy periods don't always settle quickly.** Two rivals' odds do unless they're lopsided: a true 99% reads as 88% at first, and is within a point from the 11th period. If two camps only play each other, as solvers and puzzles do, each is judged against the other's old ratings, so both correct the whole error and the odds swing. This is what a true 75% reads as, for camps of newcomers under the default settings:
+**Busy periods don't always settle quickly.** Two rivals' odds do unless they're lopsided: a true 99% reads as 88% at first, and is within a point from the 14th period. If two camps only play each other, as solvers and puzzles do, each is judged against the other's old ratings, so both correct the whole error and the odds swing. This is what a true 75% reads as, for camps of newcomers with no drift. A drift makes it worse.
 
 | Each camp | Games for each pair in a period | First four periods | Tenth | Within a point from |
 |-|-|-|-|-|
@@ -86,7 +86,7 @@ The proofs are for Text ids, for any settings and for calls that return, and the
 - A period counts each result once for each side, and its total wins equal its total losses.
 - A new rating is worked out from just the contestant's own results, the settings and the ratings held when the period began. That it's the right rating is only tested.
 - A contestant who only won never loses strength, and one who only lost never gains any.
-- Playing never raises uncertainty, and never takes it below `min_uncertainty`.
+- Playing never leaves anyone more uncertain than absence would have, and with no drift it never raises an uncertainty. It never takes one below `min_uncertainty`.
 - Absence never changes strength, and never lowers uncertainty. Unless the rating is fixed, it adds the drift until a newcomer's uncertainty is reached, and no further. The proof takes std's `hypot` as it is, so the amounts are tested too.
 - A rating whose uncertainty is 0 is changed neither by results nor by absence.
 - Anyone who isn't on the ladder has the `newcomer` setting's rating, and is provisional.
@@ -97,7 +97,8 @@ The proofs are for Text ids, for any settings and for calls that return, and the
 
 ## What's only tested
 The prover can't follow `exp`, so no proof says how far results move a rating, or even that they do.
-- How far strength and uncertainty move: against Glickman's example, a plain solver, and a simulated league in which 95% of the true strengths are within two uncertainties. Those strengths never change, and for ones that wander it takes a higher floor, as above.
+- How far strength and uncertainty move: against Glickman's example, a plain solver, and simulated leagues, with fixed and with wandering strengths, in which at least 90% of the true strengths are within two uncertainties.
+- That those who play get the drift first, and are never listed as surer than it and their games allow.
 - That the ladder judges each contestant against the right opponents' ratings: against a plain model, under generated settings.
 - That a rating never moves past what all of its results show, given the opponents' starting ratings.
 - That an upset against a well-known opponent moves a rating most, for one game and for uncertainties up to 350. NOTES.md says where that stops.

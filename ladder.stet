@@ -127,8 +127,9 @@ spec fn is_best_first<Id: Owned>(standings: [Standing<Id>]) -> Bool {
   }
 }
 
-// Folds in one period. Contestants who are new join the ladder, and those who have no result in it
-// become more uncertain. The ladder doesn't remember periods, so rate each one only once.
+// Folds in one period. Contestants who are new join the ladder. Everyone gets the period's drift,
+// and the results of those who played then move and narrow their ratings. The ladder doesn't
+// remember periods, so rate each one only once.
 pub fn Ladder.rate(edit self, period: Period<Id>) {
   claim identical(@settings, old @settings)
   claim every id: Id { @has(id) == ((old self).has(id) or period.tallies.has(id)) }
@@ -194,7 +195,8 @@ fn Ladder.ratings_after(self, period: Period<Id>) -> Map<Id, Rating> {
 fn Ladder.rating_after(self, contestant: Id, opponents: Map<Id, Tally>) -> Rating {
   claim is_fair_change(result, @rating(contestant), opponents, @settings)
 
-  own = @rating(contestant)
+  // Time passes for those who play too, but their opponents count as they began the period.
+  own = after_absence(@rating(contestant), 1, @settings)
   if own.is_fixed() { return own }
 
   meetings = opponents.map((opponent, tally) => Meeting { opponent: @rating(opponent), tally })
@@ -221,7 +223,7 @@ fn after_absence(rating: Rating, periods: Size, settings: Settings) -> Rating {
   claim has_only_aged(result, rating, settings)
   claim has_drifted(result, rating, periods, settings)
 
-  if rating.is_fixed() { return rating }
+  if rating.is_fixed() or settings.drift == 0.0 { return rating }
 
   grown = rating.uncertainty.hypot(settings.drift * F64(periods).sqrt())
 
@@ -248,11 +250,12 @@ spec fn has_only_aged(after: Rating, before: Rating, settings: Settings) -> Bool
 spec fn has_drifted(after: Rating, before: Rating, periods: Size, settings: Settings) -> Bool {
   spec unlimited = before.uncertainty.hypot(settings.drift * F64(periods).sqrt())
   spec limited = max(before.uncertainty, min(unlimited, settings.newcomer.uncertainty))
-  after.uncertainty == if before.uncertainty == 0.0 { 0.0 } else { limited }
+  spec stays = before.uncertainty == 0.0 or settings.drift == 0.0
+  after.uncertainty == if stays { before.uncertainty } else { limited }
 }
 
-// Only winning costs no strength, only losing adds none, and playing adds no uncertainty, nor
-// takes it below the floor.
+// Only winning costs no strength, only losing adds none, and playing leaves nobody more uncertain
+// than absence would have, nor takes them below the floor.
 spec fn is_fair_change<Id: Key + Copy + Owned>(
   after: Rating,
   before: Rating,
@@ -261,9 +264,11 @@ spec fn is_fair_change<Id: Key + Copy + Owned>(
 ) -> Bool {
   spec only_won = opponents.all((_, tally) => tally.has_only_wins())
   spec only_lost = opponents.all((_, tally) => tally.has_only_losses())
+  spec if_absent = after_absence(before, 1, settings).uncertainty
   (not only_won or after.strength >= before.strength)
     and (not only_lost or after.strength <= before.strength)
-    and after.uncertainty <= before.uncertainty
-    and after.uncertainty >= min(before.uncertainty, settings.min_uncertainty)
+    and after.uncertainty <= if_absent
+    and after.uncertainty >= min(if_absent, settings.min_uncertainty)
+    and (settings.drift != 0.0 or after.uncertainty <= before.uncertainty)
     and stays_if_fixed(after, before)
 }

@@ -48,11 +48,10 @@ fn Model.meetings(self, player: Player, games: [Game]) -> List<Meeting> {
 fn Model.rate(edit self, games: [Game]) {
   start = copy self
   for player in Player.all {
+    @age(player, 1)
     meetings = start.meetings(player, games)
-    if meetings.is_empty() {
-      @age(player, 1)
-    } else {
-      @ratings[player] = judged(start.rating(player), meetings, @settings.min_uncertainty)
+    if not meetings.is_empty() {
+      @ratings[player] = judged(@rating(player), meetings, @settings.min_uncertainty)
     }
   }
 }

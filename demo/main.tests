@@ -6,12 +6,12 @@ test "the newcomer and the absentee are held apart from the regulars" {
   expect code == 0
   expect stdout.out.utf8_lossy().lines() == [
     "Ranked",
-    "  Ann 1717 ± 74",
-    "  Bo  1417 ± 52",
-    "  Cy  1339 ± 58",
+    "  Ann 1690 ± 101",
+    "  Bo  1415 ± 85",
+    "  Cy  1353 ± 90",
     "Provisional",
-    "  Ed  1791 ± 252",
-    "  Di  1494 ± 137",
-    "Ann's chance against Cy is 89%.",
+    "  Ed  1781 ± 255",
+    "  Di  1494 ± 145",
+    "Ann's chance against Cy is 86%.",
   ]
 }

@@ -1,7 +1,7 @@
 // Rates a large simulated league, and checks that the ladder finds its hidden strengths.
 // It takes the number of players and the number of games in a period, which are optional.
 import random
-import ratings { Ladder, Period }
+import ratings { Ladder, Period, Settings }
 
 const periods = 10
 
@@ -27,7 +27,9 @@ fn simulated_period(strengths: [F64], games: Size, edit rng: random.Rng) -> Peri
 
 fn main() {
   (players, games) = (size_argument(0, 20_000), size_argument(1, 100_000))
-  var rng = random.new(1), ladder = Ladder<Int>.new()
+
+  // The hidden strengths never change.
+  var rng = random.new(1), ladder = Ladder<Int>.new(Settings { drift: 0.0 })
   strengths = List.filled_by(players, _ => 1000.0 + 1000.0 * rng.float())
 
   start = Clock.monotonic()

@@ -5,9 +5,9 @@ import ratings { Ladder, Outcome, Period, Rating, Settings }
 
 const players = 500
 
-// The typical size of an error and of an uncertainty, and the share of the true strengths that are
-// within two uncertainties, which is 95% if those are honest.
-data Accuracy { error: F64, uncertainty: F64, covered: F64 }
+// The typical size of an error, and the share of the true strengths that are within two
+// uncertainties, which is 95% if those are honest.
+data Accuracy { error: F64, covered: F64 }
 
 // Pairs everyone off at random, and plays one game for each pair.
 fn play_round(edit period: Period<Int>, strengths: [F64], edit rng: random.Rng) {
@@ -31,19 +31,14 @@ fn accuracy_after_a_year(settings: Settings, games: Int) -> Accuracy {
     ladder.rate(period)
   }
 
-  var squared_errors = 0.0, uncertainties = 0.0, covered = 0
+  var squared_errors = 0.0, covered = 0
   for player, strength in strengths {
     rating = ladder.rating(player)
     squared_errors += (rating.strength - strength).powi(2)
-    uncertainties += rating.uncertainty
     if (rating.strength - strength).abs() <= 2.0 * rating.uncertainty { covered += 1 }
   }
 
-  Accuracy {
-    error: (squared_errors / F64(players)).sqrt(),
-    uncertainty: uncertainties / F64(players),
-    covered: F64(covered) / F64(players),
-  }
+  Accuracy { error: (squared_errors / F64(players)).sqrt(), covered: F64(covered) / F64(players) }
 }
 
 test "regulars' ratings keep up with strengths that wander by 35 points" {
@@ -53,12 +48,6 @@ test "regulars' ratings keep up with strengths that wander by 35 points" {
 
 test "regulars' uncertainties are honest for strengths that wander by 20 points" {
   expect accuracy_after_a_year(Settings { drift: 20.0 }, each(8, 1)).covered >= 0.9
-}
-
-test "a floor of 80 keeps up with them, and their uncertainties are honest" {
-  accuracy = accuracy_after_a_year(Settings { min_uncertainty: 80.0 }, 8)
-  expect accuracy.uncertainty.is_near(80.0, 1.0) and accuracy.error.is_near(85.0, 5.0)
-  expect accuracy.covered.is_near(0.95, 0.02)
 }
 
 type Points = Int where 0 <= it <= 3000

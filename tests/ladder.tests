@@ -98,12 +98,18 @@ test "an opponent's other results in the period don't count" (
     == ladder_after(history + [own]).rating(player)
 }
 
-test "each period keeps the rules" (seeds: List<(Player, Rating)>, history: List<Results>) {
-  var ladder = Ladder<Player>.new()
+test "each period keeps the rules" (
+  settings: Settings,
+  seeds: List<(Player, Rating)>,
+  history: List<Results>,
+) {
+  var ladder = Ladder<Player>.new(each(Settings {}, settings, Settings { ..settings, drift: 0.0 }))
   for (player, rating) in seeds { ladder.set_rating(player, rating) }
   for results in history {
     period = period_of(results)
     earlier = copy ladder
+    var idle = copy ladder
+    idle.skip(1)
     ladder.rate(period)
     for player in Player.all {
       (before, after, tally) = (earlier.rating(player), ladder.rating(player), period.tally(player))
@@ -111,11 +117,9 @@ test "each period keeps the rules" (seeds: List<(Player, Rating)>, history: List
       expect ladder.has(player) == (earlier.has(player) or has_played)
       if tally.losses + tally.draws == 0 { expect after.strength >= before.strength }
       if tally.wins + tally.draws == 0 { expect after.strength <= before.strength }
-      expect if has_played {
-        after.uncertainty <= before.uncertainty
-      } else {
-        after.uncertainty >= before.uncertainty
-      }
+      expect after.uncertainty <= idle.rating(player).uncertainty
+      if ladder.settings.drift == 0.0 { expect after.uncertainty <= before.uncertainty }
+      if not has_played { expect after.uncertainty >= before.uncertainty }
     }
   }
 }
@@ -192,10 +196,21 @@ test "results never fix a rating, even with no floor" (rating: Rating, history: 
   expect (ladder.rating(:ann).uncertainty == 0.0) == (rating.uncertainty == 0.0)
 }
 
-test "a regular's uncertainty settles at the floor" {
-  var ladder = Ladder<Player>.new(Settings { min_uncertainty: 60.0 })
-  for _ in 0..100 { ladder.rate(period_of([(:ann, :drew_with, :bo)])) }
+test "a regular's uncertainty settles at the floor, if they play enough to offset the drift" {
+  (drift, games) = each((0.0, 1), (35.0, 20))
+  var ladder = Ladder<Player>.new(Settings { drift, min_uncertainty: 60.0 })
+  period = period_of(List.filled(games, (Player.ann, Outcome.drew_with, Player.bo)))
+  for _ in 0..100 { ladder.rate(period) }
   expect ladder.rating(:ann) == Rating { strength: 1500.0, uncertainty: 60.0 }
+}
+
+test "the floor applies to the uncertainty after the drift" {
+  (before, after) = each((30.0, 50.0), (75.0, 60.0))
+  var ladder = Ladder<Player>.new(Settings { drift: 40.0, min_uncertainty: 60.0 })
+  ladder.set_rating(:ann, Rating { strength: 1500.0, uncertainty: before })
+  ladder.set_rating(:bo, Rating { strength: 1500.0, uncertainty: 0.0 })
+  ladder.rate(period_of(List.filled(100, (Player.ann, Outcome.drew_with, Player.bo))))
+  expect ladder.rating(:ann).uncertainty == after
 }
 
 // Glicko's formula swings further each period here, since both sides correct the whole error.
@@ -223,6 +238,6 @@ test "two rivals' lopsided odds are understated for many periods, while both are
   }
 
   expect chances.is_sorted() and chances[0].round() == 88.0
-  expect chances[9] < 98.0 < chances[10] and chances[19] < 99.0
+  expect chances[12] < 98.0 < chances[13] and chances[19] < 99.0
   expect ladder.ranking().established.is_empty()
 }
