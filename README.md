@@ -54,7 +54,7 @@ Pass any of these to `new`, as in `Ladder<Text>.new(Settings { drift: 0.0, min_u
 | Setting | Default | Meaning |
 |-|-|-|
 | `newcomer` | 1500 ± 350 | Where everyone starts. Absence never makes anyone more uncertain than this. |
-| `drift` | 35 | How far a strength wanders in a period. Each period adds its square to the uncertainty's, whether the contestant plays or not. |
+| `drift` | 20 | How far a strength wanders in a period. Each period adds its square to the uncertainty's, whether the contestant plays or not. |
 | `min_uncertainty` | 30 | Results take nobody below this, so that a regular's rating can still move. |
 | `provisional_above` | 110 | Anyone more uncertain is provisional. It has to be at least `min_uncertainty`, and below a newcomer's. |
 | `caution` | 2 | A cautious strength is the strength less this many uncertainties. |
@@ -68,7 +68,9 @@ Results against unknown opponents say little, however many there are, so **submi
 
 **Time passes for those who play too.** They first get the period's drift, just as absence would give it, and their results are then judged against the ratings that their opponents held when the period began. So a game that says little can leave someone more uncertain than before, though never more than absence would have. Set `drift` to how far strengths really wander. If that's 35 points a period and everyone plays eight games in each, ratings are typically about 75 points off, and about 95% of the true strengths are within two uncertainties.
 
-**Busy periods don't always settle quickly.** Two rivals' odds do unless they're lopsided: a true 99% reads as 88% at first, and is within a point from the 14th period. If two camps only play each other, as solvers and puzzles do, each is judged against the other's old ratings, so both correct the whole error and the odds swing. This is what a true 75% reads as, for camps of newcomers with no drift. A drift makes it worse.
+**A larger drift can keep light players provisional.** With the default, one even game a period against a well-known opponent establishes a newcomer in 11 periods. With 35, two equals who meet once a period stay provisional for good. A saved ladder keeps the drift that it was saved with, which is 35 if it has an earlier version's default.
+
+**Busy periods don't always settle quickly.** Two rivals' odds do unless they're lopsided: a true 99% reads as 88% at first, and is within a point from the 12th period. If two camps only play each other, as solvers and puzzles do, each is judged against the other's old ratings, so both correct the whole error and the odds swing. This is what a true 75% reads as, for camps of newcomers with no drift. A drift makes it worse.
 
 | Each camp | Games for each pair in a period | First four periods | Tenth | Within a point from |
 |-|-|-|-|-|

@@ -6,7 +6,7 @@ pub data Settings is Json {
   // Where everyone starts. Absence never makes anyone more uncertain than this.
   newcomer: Rating = Rating { strength: 1500.0, uncertainty: 350.0 },
   // How far a true strength tends to wander in one period. Use 0 for things that never change.
-  drift: Uncertainty = 35.0,
+  drift: Uncertainty = 20.0,
   // Results take nobody's uncertainty below this, so that a regular's rating can still move.
   min_uncertainty: Uncertainty = 30.0,
   // Anyone who is more uncertain than this is provisional.

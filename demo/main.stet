@@ -38,7 +38,7 @@ fn main() {
   var ladder = Ladder<Text>.new()
   early_games = regular_games + games_with_di
   for _ in 0..8 { play_week(edit ladder, early_games) }
-  for _ in 0..8 { play_week(edit ladder, regular_games) }
+  for _ in 0..12 { play_week(edit ladder, regular_games) }
   play_week(edit ladder, regular_games + [("Ed", :beat, "Ann")])
 
   ranking = ladder.ranking()

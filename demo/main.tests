@@ -6,12 +6,12 @@ test "the newcomer and the absentee are held apart from the regulars" {
   expect code == 0
   expect stdout.out.utf8_lossy().lines() == [
     "Ranked",
-    "  Ann 1690 ± 101",
-    "  Bo  1415 ± 85",
-    "  Cy  1353 ± 90",
+    "  Ann 1696 ± 81",
+    "  Bo  1416 ± 65",
+    "  Cy  1354 ± 70",
     "Provisional",
-    "  Ed  1781 ± 255",
-    "  Di  1494 ± 145",
-    "Ann's chance against Cy is 86%.",
+    "  Ed  1780 ± 253",
+    "  Di  1494 ± 117",
+    "Ann's chance against Cy is 87%.",
   ]
 }

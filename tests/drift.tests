@@ -3,6 +3,65 @@
 import random
 import ratings { Ladder, Outcome, Period, Rating, Settings }
 
+// Sets the ratings of A, B and C, and rates a period in which A beats B.
+fn after_one_game(a: Rating, others: Rating) -> Ladder<Text> {
+  var ladder = Ladder<Text>.new(), period = Period<Text>.new()
+  for (name, rating) in [("A", a), ("B", others), ("C", others)] { ladder.set_rating(name, rating) }
+  period.add("A", :beat, "B")
+  ladder.rate(period)
+  ladder
+}
+
+fn is_about(rating: Rating, strength: F64, uncertainty: F64) -> Bool {
+  rating.strength.is_near(strength, 0.005) and rating.uncertainty.is_near(uncertainty, 0.005)
+}
+
+test "those who play get the drift first, and their results then move and narrow that rating" {
+  level = Rating { strength: 1500.0, uncertainty: 50.0 }
+  ladder = after_one_game(level, level)
+  expect is_about(ladder.rating("A"), 1508.055, 53.232)
+  expect is_about(ladder.rating("B"), 1491.945, 53.232)
+  expect is_about(ladder.rating("C"), 1500.0, 53.852)
+}
+
+test "an expected win can raise an uncertainty, but by less than absence does" {
+  ladder = after_one_game(
+    Rating { strength: 1900.0, uncertainty: 30.0 },
+    Rating { strength: 1500.0, uncertainty: 30.0 },
+  )
+  expect is_about(ladder.rating("A"), 1900.681, 35.992)
+  expect is_about(ladder.rating("C"), 1500.0, 36.056)
+}
+
+const bot = Rating { strength: 1500.0, uncertainty: 0.0 }
+
+// Has a newcomer draw with a bot once in each of some periods.
+fn draw_with_bot(edit ladder: Ladder<Text>, periods: Int) {
+  var period = Period<Text>.new()
+  period.add("New", :drew_with, "Bot")
+  for _ in 0..periods { ladder.rate(period) }
+}
+
+test "one even game a period is enough to become established" {
+  var ladder = Ladder<Text>.new()
+  ladder.set_rating("Bot", bot)
+  ladder.skip(10)
+  draw_with_bot(edit ladder, 10)
+  expect ladder.is_provisional("New") and is_about(ladder.rating("New"), 1500.0, 110.54)
+  draw_with_bot(edit ladder, 1)
+  expect not ladder.is_provisional("New") and is_about(ladder.rating("New"), 1500.0, 106.89)
+  draw_with_bot(edit ladder, 89)
+  expect is_about(ladder.rating("New"), 1500.0, 82.17) and ladder.rating("Bot") == bot
+}
+
+test "a larger drift can keep light players provisional" {
+  (drift, is_provisional) = each((20.0, false), (35.0, true))
+  var ladder = Ladder<Text>.new(Settings { drift }), period = Period<Text>.new()
+  period.add("A", :drew_with, "B")
+  for _ in 0..1000 { ladder.rate(period) }
+  expect ladder.is_provisional("A") == is_provisional
+}
+
 const players = 500
 
 // The typical size of an error, and the share of the true strengths that are within two

@@ -144,9 +144,9 @@ test "absence stops at the uncertainty that the settings give a newcomer" {
   ladder.set_rating(:ann, Rating { strength: 1800.0, uncertainty: 30.0 })
   ladder.set_rating(:bo, Rating { strength: 1800.0, uncertainty: 600.0 })
   if each(true, false) {
-    ladder.skip(300)
+    ladder.skip(1000)
   } else {
-    for _ in 0..300 { ladder.rate(period_of([])) }
+    for _ in 0..1000 { ladder.rate(period_of([])) }
   }
 
   expect ladder.rating(:ann) == Rating { strength: 1800.0, uncertainty: limit }
@@ -238,6 +238,6 @@ test "two rivals' lopsided odds are understated for many periods, while both are
   }
 
   expect chances.is_sorted() and chances[0].round() == 88.0
-  expect chances[12] < 98.0 < chances[13] and chances[19] < 99.0
+  expect chances[10] < 98.0 < chances[11] and chances[19] < 99.0
   expect ladder.ranking().established.is_empty()
 }

@@ -2,13 +2,20 @@
 import json
 import ratings { Ladder, Rating, Settings }
 
+// The package wrote this with its default settings, when the default drift was 35.
 const saved = `{"settings":{"newcomer":{"strength":1500,"uncertainty":350},"drift":35,"min_uncertainty":30,"provisional_above":110,"caution":2},"ratings":{"Ann":{"strength":1612.5,"uncertainty":80}}}`
 
 test "a ladder is saved as its settings and two numbers for each contestant" {
   var ladder = Ladder<Text>.new()
   ladder.set_rating("Ann", Rating { strength: 1612.5, uncertainty: 80.0 })
-  expect json.encode(ladder) == saved
+  expect json.encode(ladder) == saved.replace(`"drift":35`, `"drift":20`)
   expect json.decode<Ladder<Text>>(saved).rating("Ann") == ladder.rating("Ann")
+}
+
+test "a saved ladder keeps the drift that it was saved with" {
+  ladder = json.decode<Ladder<Text>>(saved)
+  expect ladder.settings == Settings { drift: 35.0 }
+  expect ladder.rating("Ann") == Rating { strength: 1612.5, uncertainty: 80.0 }
 }
 
 test "a ladder reads back exactly" (settings: Settings, entries: List<(Int, Rating)>) {
