@@ -1,13 +1,13 @@
-// Tests two camps of newcomers who only play each other, such as solvers and puzzles. Each camp is
-// judged against the other's old ratings, so both correct the whole error, and the odds overshoot.
-// README.md and NOTES.md quote these figures, so change them together.
-import ratings { Ladder, Period, Settings }
+// Tests two camps who only play each other, such as solvers and puzzles. Each camp is judged
+// against the other's old ratings, so if both corrected the whole error, the odds would swing.
+// README.md quotes some of these figures, so change them together.
+import ratings { Ladder, Period, Rating, Settings }
 
-// The solvers are 0..size and the puzzles follow. The solvers win three games in four.
-fn camps_period(size: Int, games_per_pair: Int) -> Period<Int> {
+// The solvers are 0..solvers and the puzzles follow. The solvers win three games in four.
+fn camps_period(solvers: Int, puzzles: Int, games_per_pair: Int) -> Period<Int> {
   var period = Period<Int>.new()
-  for solver in 0..size {
-    for puzzle in size..2 * size {
+  for solver in 0..solvers {
+    for puzzle in solvers..solvers + puzzles {
       for game in 0..games_per_pair {
         period.add(solver, if (solver + puzzle + game) % 4 == 0 { :lost_to } else { :beat }, puzzle)
       }
@@ -17,73 +17,49 @@ fn camps_period(size: Int, games_per_pair: Int) -> Period<Int> {
   period
 }
 
-// A solver's chance in percent after each of some busy periods, among camps of 20.
-fn busy_chances(edit ladder: Ladder<Int>, periods: Int) -> List<F64> {
-  period = camps_period(20, 200)
+// The first solver's chance against the last puzzle, in percent, after each of 12 such periods.
+fn chances_over(period: Period<Int>, edit ladder: Ladder<Int>) -> List<F64> {
+  last_puzzle = period.contestants().size - 1
   var chances = List<F64>()
-  for _ in 0..periods {
+  for _ in 0..12 {
     ladder.rate(period)
-    chances.push(100.0 * ladder.win_probability(0, 20))
+    chances.push(100.0 * ladder.win_probability(0, last_puzzle))
   }
 
   chances
 }
 
-fn is_settled(chance: F64) -> Bool { chance.is_near(75.0, 1.0) }
+fn is_settled(chance: F64) -> Bool { 74.0 <= chance <= 76.0 }
+
+test "the stronger camp is never the underdog, and its chance is right from the fourth period" {
+  set_time_limit(120s)
+  (solvers, puzzles, games_per_pair) =
+    each((20, 20, 200), (10, 10, 400), (100, 100, 200), (400, 400, 1), (500, 20, 48), (500, 20, 1))
+  period = camps_period(solvers, puzzles, games_per_pair)
+  for drift in [0.0, 20.0, 35.0] {
+    var ladder = Ladder<Int>.new(Settings { drift })
+    chances = chances_over(period, edit ladder)
+    expect chances.all(chance => chance >= 50.0) and chances[3..].all(is_settled)
+  }
+}
+
+test "a busy contestant reaches their true odds against a bot, and doesn't pass them" {
+  var ladder = Ladder<Int>.new()
+  ladder.set_rating(0, Rating { strength: 1500.0, uncertainty: 30.0 })
+  ladder.set_rating(1, Rating { strength: 1500.0, uncertainty: 0.0 })
+  chances = chances_over(camps_period(1, 1, 1000), edit ladder)
+  expect chances[2..].all(is_settled) and chances.all(chance => chance <= 76.0)
+}
 
 test "with one game for each pair, camps of up to 100 settle by the third period" {
   size = each(20, 100)
-  period = camps_period(size, 1)
-  var ladder = Ladder<Int>.new(Settings { drift: 0.0 })
-  for number in 1..=6 {
-    ladder.rate(period)
-    if number >= 3 { expect ladder.win_probability(0, size).is_near(0.75, 0.01) }
-  }
+  var ladder = Ladder<Int>.new(Settings { drift: each(0.0, 20.0, 35.0) })
+  expect chances_over(camps_period(size, size, 1), edit ladder)[2..].all(is_settled)
 }
 
-test "even one game for each pair overshoots at first" {
-  var ladder = Ladder<Int>.new(Settings { drift: 0.0 })
-  for chance in [93.0, 71.0, 75.0, 75.0] {
-    ladder.rate(camps_period(20, 1))
-    expect (100.0 * ladder.win_probability(0, 20)).round() == chance
-  }
-}
-
-test "larger camps swing for longer, even with one game for each pair" {
-  period = camps_period(400, 1)
-  var ladder = Ladder<Int>.new(Settings { drift: 0.0 })
-  for chance in [96.0, 62.0, 79.0, 73.0, 75.0] {
-    ladder.rate(period)
-    expect (100.0 * ladder.win_probability(0, 400)).is_near(chance, 0.6)
-  }
-}
-
-test "with 200 games for each pair, the odds swing less and less, and settle in the 17th period" {
-  var ladder = Ladder<Int>.new(Settings { drift: 0.0 })
-  chances = busy_chances(edit ladder, 30)
-  expect chances[..4].map(chance => chance.round()) == [95.0, 37.0, 92.0, 51.0]
-  expect chances[9].round() == 69.0
-  expect not is_settled(chances[15]) and chances[16..].all(is_settled)
-  for at in 2..16 {
-    expect (chances[at] - 75.0).abs() < (chances[at - 2] - 75.0).abs()
-  }
-}
-
-test "nobody is provisional while the odds swing" {
-  var ladder = Ladder<Int>.new(Settings { drift: 0.0 })
-  _ = busy_chances(edit ladder, 1)
-  expect ladder.ranking().provisional.is_empty()
-}
-
-test "three light periods first avoid the swings, but one doesn't" {
-  light_periods = each(1, 3)
-  var ladder = Ladder<Int>.new(Settings { drift: 0.0 })
-  for _ in 0..light_periods { ladder.rate(camps_period(20, 1)) }
-  expect busy_chances(edit ladder, 10).all(is_settled) == (light_periods == 3)
-}
-
-test "with no floor on uncertainty, the swings end in the fifth period" {
-  var ladder = Ladder<Int>.new(Settings { drift: 0.0, min_uncertainty: 0.0 })
-  chances = busy_chances(edit ladder, 10)
-  expect not is_settled(chances[3]) and chances[4..].all(is_settled)
+test "the first period overshoots, since newcomers can't be told from a round robin" {
+  (size, games_per_pair, chance) = each((20, 1, 93.0), (20, 200, 95.0), (400, 1, 96.0))
+  var ladder = Ladder<Int>.new()
+  ladder.rate(camps_period(size, size, games_per_pair))
+  expect (100.0 * ladder.win_probability(0, size)).round() == chance
 }
