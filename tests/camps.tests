@@ -63,3 +63,56 @@ test "the first period overshoots, since newcomers can't be told from a round ro
   ladder.rate(camps_period(size, size, games_per_pair))
   expect (100.0 * ladder.win_probability(0, size)).round() == chance
 }
+
+type CampSize = Int where 1 <= it <= 24
+type Fours = Int where 2 <= it <= 25
+type Drift = Int where 0 <= it <= 35
+
+test "camps of any sizes settle at their true odds" (
+  sizes: (CampSize, CampSize),
+  fours: Fours,
+  drift: Drift,
+  has_floor: Bool,
+) {
+  min_uncertainty = if has_floor { 30.0 } else { 0.0 }
+  var ladder = Ladder<Int>.new(Settings { drift: F64(drift), min_uncertainty })
+  chances = chances_over(camps_period(sizes.0, sizes.1, 4 * fours), edit ladder)
+  expect chances.all(chance => chance >= 50.0) and chances[3..].all(is_settled)
+}
+
+type Lead = Int where -800 <= it <= 800
+type Spread = Int where 1 <= it <= 110
+type Count = Int where 1 <= it <= 40
+
+test "equally well-known camps never pass the odds that they scored, from any start" (
+  sizes: (CampSize, CampSize),
+  lead: Lead,
+  spread: Spread,
+  drift: Drift,
+  wins: Count,
+  losses: Count,
+) {
+  (solvers, puzzles) = sizes
+  var ladder = Ladder<Int>.new(Settings { drift: F64(drift) }), period = Period<Int>.new()
+  for id in 0..solvers + puzzles {
+    strength = if id < solvers { F64(lead) } else { 0.0 }
+    ladder.set_rating(id, Rating { strength, uncertainty: F64(spread) })
+  }
+
+  for solver in 0..solvers {
+    for puzzle in solvers..solvers + puzzles {
+      for _ in 0..wins { period.add(solver, :beat, puzzle) }
+      for _ in 0..losses { period.add(solver, :lost_to, puzzle) }
+    }
+  }
+
+  // Both chances allow for the same uncertainty, so that only the strengths differ.
+  puzzle = ladder.rating(solvers)
+  before = Rating { strength: F64(lead), uncertainty: 0.0 }.win_probability(puzzle)
+  ladder.rate(period)
+  new_lead = ladder.rating(0).strength - ladder.rating(solvers).strength
+  after = Rating { strength: new_lead, uncertainty: 0.0 }.win_probability(puzzle)
+
+  scored = F64(wins) / F64(wins + losses)
+  expect min(before, scored) - 1e-9 <= after <= max(before, scored) + 1e-9
+}
