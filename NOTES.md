@@ -1,7 +1,7 @@
 # Notes
 
 ## Open questions about the spec
-- **Is it acceptable that the odds between two camps that only play each other, such as solvers and puzzles, can swing for many periods?** Each camp is judged against the other's starting ratings, as the spec asks, so both correct the whole error. With one game for each pair of newcomers, a true 75% settles by the third period in camps of up to 100, but reads 96%, 41%, 89%, 60% in camps of 1,000. With camps of 20 and 200 games for each pair, it reads 95%, 37%, 92%, 51%, is still 69% after the tenth period, and is within a point only from the 17th. With camps of 100 it takes 87 periods. Nobody is provisional meanwhile, though the weaker camp is the favorite at times. We keep the spec's rule, and README.md says how to avoid the swings. Damping them would change the ratings that busy periods give.
+None.
 
 ## Rules that must always hold
 1. Every result in a period is judged against the ratings held when it began, so the order of the results doesn't affect any rating.
@@ -14,6 +14,8 @@
 8. A rating whose uncertainty is 0 changes only when it's set or removed.
 
 ## Other rules
+- **A busy period moves a rating by at most the share u² / (u² + o²).** The strength goes at most that share of the way to the one that the period's results alone show, and the variance falls by at most that share. Here u is the contestant's uncertainty, and o² is the mean over their games of the square of the opponent's, which counts as no more than u and no more than 150. Both are those held when the period began, with its drift added. A period is busy for anyone who plays more than five games in it, unless u is a newcomer's or more. So the share is a half among equals at up to ± 150, is never less, and is 1 against fixed ratings.
+- The strength that results alone show is the likeliest one if the old rating is ignored. It's infinite for someone who only won or only lost, so their strength is never held back.
 - Wins and losses are counted in the period only. The ladder keeps no lifetime record.
 - Beyond the limits of rule 6, wins against unknown opponents can move a rating further. A newcomer who beats five opponents rated 1600 reaches 1939 if they're ± 30, and 1965 if they're ± 350. One win can do the same to a contestant whose own uncertainty is over 400.
 - Strength isn't conserved. In a game between an uncertain contestant and a well-known one, the first moves further.

@@ -62,24 +62,25 @@ Pass any of these to `new`, as in `Ladder<Text>.new(Settings { drift: 0.0, min_u
 Building settings or a rating that's out of range panics. Reading them from JSON fails with the reason instead.
 
 ## How it rates
-The model is that of Mark Glickman's Glicko system, and for a few games the answers are close to Glicko's too. Its formula can overshoot by thousands of points in a busy period, so this package solves for the most likely strength, and discounts rematches against an uncertain opponent.
+The model is that of Mark Glickman's Glicko system, and for a few games the answers are close to Glicko's too. Its formula can overshoot by thousands of points in a busy period, so this package solves for the most likely strength, discounts rematches against an uncertain opponent, and allows for the opponents' ratings moving too.
 
 Results against unknown opponents say little, however many there are, so **submit your results in several periods and not in one**. Five to ten results for each contestant in a period works well. Two colas stay provisional after one period of 10,000 votes.
 
-**Time passes for those who play too.** They first get the period's drift, just as absence would give it, and their results are then judged against the ratings that their opponents held when the period began. So a game that says little can leave someone more uncertain than before, though never more than absence would have. Set `drift` to how far strengths really wander. If that's 35 points a period and everyone plays eight games in each, ratings are typically about 75 points off, and about 95% of the true strengths are within two uncertainties.
+**Time passes for those who play too.** They first get the period's drift, just as absence would give it, and their results are then judged against the ratings that their opponents held when the period began. So a game that says little can leave someone more uncertain than before, though never more than absence would have. Set `drift` to how far strengths really wander. If that's 35 points a period and everyone plays eight games in each, then after 50 periods ratings are typically about 85 points off, and about 95% of the true strengths are within two uncertainties.
 
 **A larger drift can keep light players provisional.** With the default, one even game a period against a well-known opponent establishes a newcomer in 11 periods. With 35, two equals who meet once a period stay provisional for good. A saved ladder keeps the drift that it was saved with, which is 35 if it has an earlier version's default.
 
-**Busy periods don't always settle quickly.** Two rivals' odds do unless they're lopsided: a true 99% reads as 88% at first, and is within a point from the 12th period. If two camps only play each other, as solvers and puzzles do, each is judged against the other's old ratings, so both correct the whole error and the odds swing. This is what a true 75% reads as, for camps of newcomers with no drift. A drift makes it worse.
+**A busy period may move a rating only part of the way.** If two camps only play each other, as solvers and puzzles do, each is judged against the other's old ratings, so the odds would swing if both corrected the whole error. Someone with more than five games in a period therefore takes only their share: half the way to what their results show if the opponents are as well known, and all the way against fixed ratings. Their uncertainty narrows less to match. NOTES.md has the exact rule.
 
-| Each camp | Games for each pair in a period | First four periods | Tenth | Within a point from |
-|-|-|-|-|-|
-| 20 | 1 | 93%, 71%, 75%, 75% | 75% | the 3rd |
-| 20 | 200 | 95%, 37%, 92%, 51% | 69% | the 17th |
-| 100 | 200 | 96%, 28%, 95%, 32% | 42% | the 87th |
-| 1,000 | 1 | 96%, 41%, 89%, 60% | 73% | the 11th |
+**The first period can still overshoot,** since newcomers are never held back: their own results can't tell a camp from a round robin. `is_provisional` doesn't warn of it, so don't rely on the odds between two new camps until the fourth period. If one camp is then much better known, the second period errs the other way, by less. This is what a true 75% reads as, for camps of newcomers under the default settings:
 
-Larger camps and busier periods swing for longer, and `is_provisional` doesn't warn of it: in all but the first row, everyone is established after the first period. So keep each contestant's games in a period few until the odds are steady. For the second row, three periods of one game for each pair are enough, and one isn't. If strengths never change, `min_uncertainty: 0.0` also helps, and settles that row from the fifth period.
+| Camps | Games for each pair in a period | First four periods |
+|-|-|-|
+| 20 and 20 | 200 | 95%, 75%, 75%, 75% |
+| 1,000 and 1,000 | 1 | 96%, 75%, 75%, 75% |
+| 500 and 20 | 48 | 95%, 59%, 75%, 75% |
+
+Two rivals' odds settle quickly unless they're lopsided: a true 99% reads as 88% at first, and is within a point from the 12th period.
 
 A period takes memory for each pair that met, and `rate` visits everyone on the ladder. Simulating and rating a million games among 20,000 players takes about a second. Fifty million among a million players take about 100 seconds and 1 GB.
 
@@ -104,7 +105,8 @@ The prover can't follow `exp`, so no proof says how far results move a rating, o
 - That the ladder judges each contestant against the right opponents' ratings: against a plain model, under generated settings.
 - That a rating never moves past what all of its results show, given the opponents' starting ratings.
 - That an upset against a well-known opponent moves a rating most, for one game and for uncertainties up to 350. NOTES.md says where that stops.
-- That busy periods settle at the true odds for two rivals, and for two camps only as slowly as the table above says. Its last two rows were measured by hand.
+- That busy periods settle at the true odds, for two rivals and for camps of many sizes, and that equally well-known camps up to ± 110 never pass the odds that they scored. The camps of 1,000 were measured by hand.
+- How far a busy period is held back, and that newcomers and those with five games or fewer aren't.
 - That the order of a period's results doesn't change any rating.
 - The win probabilities, including that the two sides' add up to one.
 - That newcomers with the same points in a round robin tie exactly, as do others in the cases that NOTES.md gives.

@@ -1,14 +1,17 @@
 // Works out one contestant's new rating from a period's results.
 //
 // The model is Glicko's, and for a few games so are the answers, to within a few points. It differs
-// in two ways, because Glicko's formula overshoots by thousands of points when a period is busy:
+// in three ways, because Glicko's formula overshoots by thousands of points when a period is busy:
 // - Glicko takes one Newton step toward the most likely strength. We go on until we reach it.
 // - Glicko counts rematches as independent. We discount them (see `rematch_weight`).
+// - Glicko takes the opponents to stand still. We may stop short, as they move too (see `reach`).
 import ./period { Tally }
 import ./rating { Rating, Uncertainty, log_odds_slope, probability }
 
 // All of a contestant's results against one opponent, and the rating that the opponent began with.
 pub data Meeting { opponent: Rating, tally: Tally }
+
+pub type Share = F64 where 0.0 <= it <= 1.0
 
 // A meeting with what the search needs to know of it: how much a point of lead adds to the log
 // odds, and what each of its games counts for.
@@ -21,7 +24,14 @@ type Evidence { lead: F64, slope: F64, won: F64, lost: F64 }
   claim @slope >= 0.0 and @won >= 0.0 and @lost >= 0.0
 
 // Results never take the uncertainty below `floor`, and leave one that's already below it alone.
-pub fn judged(before: Rating, meetings: [Meeting], floor: Uncertainty) -> Rating {
+// The strength moves at most `reach` of the way to the one that the results alone show, and the
+// variance falls by at most that share, so that a rating that's held back doesn't look sure.
+pub fn judged(
+  before: Rating,
+  meetings: [Meeting],
+  floor: Uncertainty,
+  reach: Share = 1.0,
+) -> Rating {
   claim if meetings.all(meeting => meeting.tally.has_only_wins()) {
     result.strength >= before.strength
   }
@@ -37,10 +47,23 @@ pub fn judged(before: Rating, meetings: [Meeting], floor: Uncertainty) -> Rating
   variance = before.uncertainty * before.uncertainty
   shift = likeliest_shift(evidence, variance)
   narrowed = before.uncertainty / (1.0 + variance * fit_at(shift, evidence).information).sqrt()
+  least = max(floor, before.uncertainty * (1.0 - reach).sqrt())
   Rating {
-    strength: before.strength + shift,
-    uncertainty: min(before.uncertainty, max(narrowed, floor)),
+    strength: before.strength + held_back(shift, evidence, reach),
+    uncertainty: min(before.uncertainty, max(narrowed, least)),
   }
+}
+
+// With this variance, the old rating counts for nothing beside the results.
+const widest_variance = 1e20
+
+// Limits a shift to `reach` of the one that the results alone show.
+fn held_back(shift: F64, evidence: [Evidence], reach: Share) -> F64 {
+  // Results pull back only from a shift that's past their own, which saves most second searches.
+  if reach == 1.0 or shift * fit_at(shift / reach, evidence).pull >= 0.0 { return shift }
+
+  limit = reach * likeliest_shift(evidence, widest_variance)
+  if limit.abs() < shift.abs() { limit } else { shift }
 }
 
 // Floats round differently when they're added in another order or split up another way, which would
@@ -89,8 +112,6 @@ fn pooled_evidence(pool: [Weighed], own: Rating) -> List<Evidence> {
   })
 }
 
-type Share = F64 where 0.0 <= it <= 1.0
-
 fn share(part: i128, rest: i128) -> Share {
   if part == 0 { 0.0 } else { F64(part) / F64(part + rest) }
 }
@@ -128,7 +149,7 @@ fn fit_at(shift: F64, evidence: [Evidence]) -> Fit {
 }
 
 // Newton's method nearly always ends within a few steps, but it can cycle or crawl. The steps after
-// these only halve the range, and there are enough to close the widest one, of under 1e28 points.
+// these only halve the range, and there are enough to close the widest one, of under 1e36 points.
 const newton_steps = 12
 const max_steps = 150
 

@@ -190,6 +190,44 @@ test "the search finds what plain bisection does" (
   expect found.uncertainty.is_near(plain.uncertainty, 1e-6)
 }
 
+type Percent = Int where 50 <= it <= 100
+
+test "a rating that's held back goes its share of the way to what plain bisection shows" (
+  own: (Points, Doubt),
+  games: List<(Points, Doubt, u16, u16)>,
+  percent: Percent,
+) {
+  before = Rating { strength: F64(own.0), uncertainty: F64(own.1) }
+  meetings = games.map(((points, doubt, wins, losses)) => against(F64(points), F64(doubt), Tally {
+    wins,
+    losses,
+  }))
+
+  var low = -1e5, high = 1e5
+  for _ in 0..100 {
+    middle = (low + high) / 2.0
+
+    // Far enough ahead, a win is so sure that its surprise rounds to 0, but it still points up.
+    if plain_sums(middle, meetings).0 >= 0.0 { low = middle } else { high = middle }
+  }
+
+  reach = F64(percent) / 100.0
+  free = plain_judged(before, meetings)
+  (wanted, allowed) = (free.strength - before.strength, reach * (low - before.strength))
+  shift = if wanted.abs() <= allowed.abs() { wanted } else { allowed }
+  variance = max(free.uncertainty.powi(2), (1.0 - reach) * before.uncertainty.powi(2))
+
+  found = judged(before, meetings, 0.0, reach)
+  expect found.strength.is_near(before.strength + shift, 1e-4)
+  expect found.uncertainty.is_near(variance.sqrt(), 1e-6)
+}
+
+test "the strength of someone who only won is never held back" {
+  before = Rating { strength: -1868.0, uncertainty: 13.0 }
+  meetings = [against(4237.0, 0.0, Tally { wins: 20_655 })]
+  expect judged(before, meetings, 0.0, 0.5).strength == judged(before, meetings, 0.0).strength
+}
+
 // How much better the results were than a contestant of exactly this strength would expect.
 fn excess_score(strength: F64, meeting: Meeting) -> F64 {
   Tally { wins, losses, draws } = meeting.tally

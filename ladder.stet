@@ -1,8 +1,8 @@
 // Keeps a rating for each contestant, and updates them all a period at a time.
 import json { Json }
-import ./judge { Meeting, judged }
+import ./judge { Meeting, Share, judged }
 import ./period { Period, Tally }
-import ./rating { Rating }
+import ./rating { Rating, Uncertainty }
 import ./settings { Settings }
 
 pub type Ladder<Id: Key + Copy + Owned> {
@@ -200,7 +200,37 @@ fn Ladder.rating_after(self, contestant: Id, opponents: Map<Id, Tally>) -> Ratin
   if own.is_fixed() { return own }
 
   meetings = opponents.map((opponent, tally) => Meeting { opponent: @rating(opponent), tally })
-  judged(own, meetings, @settings.min_uncertainty)
+  judged(own, meetings, @settings.min_uncertainty, reach(own.uncertainty, meetings, @settings))
+}
+
+// Nobody is held back in a period with this many games or fewer.
+const light_games = 5
+
+// Five games never tell as much as a rating with this uncertainty does. Counting no opponent as
+// more uncertain keeps a sixth game from undoing what five achieved.
+const most_uncertain_opponent = 150.0
+
+// How far a period may move a contestant toward what its results show. The opponents are moving to
+// close the same gap, so if everyone went all the way, two camps would swing past each other. Each
+// side takes its share by variance, after the drift. That's never under a half, since an opponent
+// who is less well known may have too few games to take up the rest.
+fn reach(own: Uncertainty, meetings: [Meeting], settings: Settings) -> Share {
+  require own > 0.0
+  claim if meetings.sum(meeting => meeting.tally.games()) <= 5 { result == 1.0 }
+  claim if own >= settings.newcomer.uncertainty { result == 1.0 }
+
+  games = meetings.sum(meeting => meeting.tally.games())
+  if games <= light_games or own >= settings.newcomer.uncertainty { return 1.0 }
+
+  var relative_variances = meetings.map(meeting => {
+    theirs = after_absence(meeting.opponent, 1, settings).uncertainty
+    ratio = min(theirs, min(own, most_uncertain_opponent)) / own
+    F64(meeting.tally.games()) * ratio * ratio
+  })
+
+  // Sorted, they add up to the very same float for any order of the results.
+  relative_variances.sort_by(it => it)
+  1.0 / (1.0 + relative_variances.sum() / F64(games))
 }
 
 // Lets some periods pass in which nobody played.

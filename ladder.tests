@@ -45,14 +45,32 @@ fn Model.meetings(self, player: Player, games: [Game]) -> List<Meeting> {
   meetings
 }
 
+// The rule for busy periods, as NOTES.md states it. `self` has had the period's drift.
+fn Model.reach(self, player: Player, games: [Game]) -> F64 {
+  own = @rating(player).uncertainty
+  opponents =
+    games.filter_map(((a, _, b)) => if a == player { b } else if b == player { a } else { none })
+  if opponents.size <= 5 or own == 0.0 or own >= @settings.newcomer.uncertainty { return 1.0 }
+
+  // The arithmetic is in the ladder's order, so that the ratings can be compared exactly.
+  var terms = List<F64>()
+  for other in Player.all {
+    ratio = @rating(other).uncertainty.clamp(0.0, min(own, 150.0)) / own
+    terms.push(F64(opponents.count(it => it == other)) * ratio * ratio)
+  }
+
+  1.0 / (1.0 + terms.sorted_by(it => it).sum() / F64(opponents.size))
+}
+
 fn Model.rate(edit self, games: [Game]) {
   start = copy self
+  for player in Player.all { @age(player, 1) }
+  aged = copy self
   for player in Player.all {
-    @age(player, 1)
     meetings = start.meetings(player, games)
-    if not meetings.is_empty() {
-      @ratings[player] = judged(@rating(player), meetings, @settings.min_uncertainty)
-    }
+    if meetings.is_empty() { continue }
+    @ratings[player] =
+      judged(aged.rating(player), meetings, @settings.min_uncertainty, aged.reach(player, games))
   }
 }
 

@@ -57,6 +57,12 @@ test "with one game for each pair, camps of up to 100 settle by the third period
   expect chances_over(camps_period(size, size, 1), edit ladder)[2..].all(is_settled)
 }
 
+test "if one camp is much better known, the second period errs the other way" {
+  var ladder = Ladder<Int>.new()
+  chances = chances_over(camps_period(500, 20, 48), edit ladder)
+  expect chances[..4].map(chance => chance.round()) == [95.0, 59.0, 75.0, 75.0]
+}
+
 test "the first period overshoots, since newcomers can't be told from a round robin" {
   (size, games_per_pair, chance) = each((20, 1, 93.0), (20, 200, 95.0), (400, 1, 96.0))
   var ladder = Ladder<Int>.new()

@@ -103,10 +103,16 @@ fn accuracy_after_a_year(settings: Settings, games: Int) -> Accuracy {
 test "regulars' ratings keep up with strengths that wander by 35 points" {
   accuracy = accuracy_after_a_year(Settings { drift: 35.0 }, 8)
   expect accuracy.covered >= 0.9 and accuracy.error < 90.0
+  expect accuracy.covered.is_near(0.95, 0.02) and accuracy.error.is_near(85.0, 5.0)
 }
 
 test "regulars' uncertainties are honest for strengths that wander by 20 points" {
   expect accuracy_after_a_year(Settings { drift: 20.0 }, each(8, 1)).covered >= 0.9
+}
+
+test "uncertainties stay honest in a league that's busy enough to be held back" {
+  set_time_limit(120s)
+  expect accuracy_after_a_year(Settings { drift: 35.0 }, 60).covered >= 0.9
 }
 
 type Points = Int where 0 <= it <= 3000

@@ -1,0 +1,92 @@
+// Tests how far a busy period may move one contestant, by the rule that NOTES.md states.
+import ratings { Ladder, Period, Rating, Settings }
+
+type Spread = Int where 1 <= it <= 400
+
+// Rates contestant 0 after one game against each of some opponents, who all began at 1500.
+fn after_games(own: F64, theirs: F64, wins: Int, losses: Int, settings: Settings) -> Rating {
+  var ladder = Ladder<Int>.new(settings), period = Period<Int>.new()
+  ladder.set_rating(0, Rating { strength: 1500.0, uncertainty: own })
+  for opponent in 1..=wins + losses {
+    ladder.set_rating(opponent, Rating { strength: 1500.0, uncertainty: theirs })
+    period.add(0, if opponent <= wins { :beat } else { :lost_to }, opponent)
+  }
+
+  ladder.rate(period)
+  ladder.rating(0)
+}
+
+const still = Settings { drift: 0.0, min_uncertainty: 0.0 }
+
+// A score of 75% shows a lead of 191.7 points over opponents at ± 30, and 285.2 at ± 350.
+test "a busy period moves and narrows a rating by its share of the two sides' variances" {
+  (own, theirs, share, shown) = each(
+    (30.0, 30.0, 0.5, 191.7),
+    (90.0, 30.0, 0.9, 191.7),
+    (30.0, 350.0, 0.5, 285.2),
+    (300.0, 350.0, 0.8, 285.2),
+  )
+  after = after_games(own, theirs, 3000, 1000, still)
+  expect after.strength.is_near(1500.0 + share * shown, 0.1)
+  expect after.uncertainty.is_near(own * (1.0 - share).sqrt(), 1e-9)
+}
+
+// These are the ratings that the package gave before it held anyone back.
+test "a busy period among newcomers holds nobody back" {
+  var ladder = Ladder<Int>.new(), period = Period<Int>.new()
+  for first in 0..30 {
+    for second in first + 1..30 {
+      for game in 0..10 {
+        period.add(first, if game < 7 { :beat } else { :lost_to }, second)
+      }
+    }
+  }
+
+  ladder.rate(period)
+  expect ladder.rating(0).strength.is_near(1710.3894947050642, 1e-9)
+  expect ladder.rating(0).uncertainty.is_near(72.87658868032284, 1e-9)
+}
+
+test "a sixth game never undoes what five achieved" (own: Spread, theirs: Spread) {
+  for wins in 3..=5 {
+    five = after_games(F64(own), F64(theirs), wins, 5 - wins, Settings {})
+    six = after_games(F64(own), F64(theirs), wins + 1, 5 - wins, Settings {})
+    expect six.strength > five.strength
+  }
+
+  odd = after_games(F64(own), F64(theirs), 3, 2, Settings {})
+  expect after_games(F64(own), F64(theirs), 3, 3, Settings {}).uncertainty <= odd.uncertainty
+}
+
+test "a better score in the same games always gives a higher strength" (
+  own: Spread,
+  theirs: Spread,
+) {
+  strengths = List.filled_by(
+    41,
+    wins => after_games(F64(own), F64(theirs), wins, 40 - wins, Settings {}).strength,
+  )
+  for wins in 1..=40 { expect strengths[wins] > strengths[wins - 1] }
+}
+
+test "the order of a busy period's results doesn't change a bit" (
+  own: Spread,
+  opponents: List<(Spread, u8, u8)>,
+) {
+  var ladder = Ladder<Int>.new(), games = List<(Int, Int)>()
+  ladder.set_rating(-1, Rating { strength: 1500.0, uncertainty: F64(own) })
+  for opponent, (spread, wins, losses) in opponents {
+    ladder.set_rating(opponent, Rating { strength: 1500.0, uncertainty: F64(spread) })
+    games.grow_by(wins, (-1, opponent))
+    games.grow_by(losses, (opponent, -1))
+  }
+
+  ratings = [games, games.reversed()].map(order => {
+    var rated = copy ladder, period = Period<Int>.new()
+    for (winner, loser) in order { period.add(winner, :beat, loser) }
+    rated.rate(period)
+    rated.rating(-1)
+  })
+
+  expect ratings[0] == ratings[1]
+}
