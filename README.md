@@ -40,7 +40,7 @@ A contestant's id can be any Map key that owns its data, such as a Text, an Int 
 
 | On a `Ladder` | What it does |
 |-|-|
-| `rate(period)` | Folds in a period. New contestants join, everyone gets the period's drift, and results then move and narrow the ratings of those who played. |
+| `rate(period)` | Folds in a period. New contestants join, every rating that isn't fixed gets the period's drift, and results then move and narrow the ratings of those who played. |
 | `skip(n)` | Lets `n` periods pass in which nobody played. |
 | `rating(a)` | Returns a `strength` and an `uncertainty`. Anyone unknown has a newcomer's. |
 | `win_probability(a, b)` | Returns the chance that `a` beats `b`, where a draw counts as half a win. |
@@ -70,9 +70,9 @@ Results against unknown opponents say little, however many there are, so **submi
 
 **A larger drift can keep light players provisional.** With the default, one even game a period against a well-known opponent establishes a newcomer in 11 periods. With 35, two equals who meet once a period stay provisional for good. A saved ladder keeps the drift that it was saved with, which is 35 if it has an earlier version's default.
 
-**A busy period may move a rating only part of the way.** If two camps only play each other, as solvers and puzzles do, each is judged against the other's old ratings, so the odds would swing if both corrected the whole error. Someone with more than five games in a period therefore takes only their share: half the way to what their results show if the opponents are as well known, and all the way against fixed ratings. Their uncertainty narrows less to match. NOTES.md has the exact rule.
+**A busy period may move a rating only part of the way.** If two camps only play each other, as solvers and puzzles do, each is judged against the other's old ratings, so the odds would swing if both corrected the whole error. Someone with more than five games in a period therefore takes only their share. Among established equals, that's at most half the way to what their results show, and against fixed ratings there's no limit. Their uncertainty narrows less to match. NOTES.md has the exact rule.
 
-**The first period can still overshoot,** since newcomers are never held back: their own results can't tell a camp from a round robin. `is_provisional` doesn't warn of it, so don't rely on the odds between two new camps until the fourth period. If one camp is then much better known, the second period errs the other way, by less. This is what a true 75% reads as, for camps of newcomers under the default settings:
+**The first period can still overshoot,** since newcomers are never held back: their own results can't tell a camp from a round robin. `is_provisional` may not warn of it, so don't rely on the odds between two new camps until the fourth period. If one camp is then much better known, the second period errs the other way, by less. This is what a true 75% reads as, for camps of newcomers under the default settings:
 
 | Camps | Games for each pair in a period | First four periods |
 |-|-|-|
