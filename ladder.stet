@@ -1,9 +1,10 @@
-// Keeps a rating for each contestant, and updates them all a period at a time.
+// Keeps a rating for each contestant, and updates them a period or a survey at a time.
 import json { Json }
 import ./judge { Meeting, Share, judged }
 import ./period { Period, Tally }
 import ./rating { Rating, Uncertainty }
 import ./settings { Settings }
+import ./survey { Estimate, estimates_from, placed }
 
 pub type Ladder<Id: Key + Copy + Owned> {
   pub readonly settings: Settings,
@@ -231,6 +232,43 @@ fn reach(own: Uncertainty, meetings: [Meeting], settings: Settings) -> Share {
   // Sorted, they add up to the very same float for any order of the results.
   relative_variances.sort_by(it => it)
   1.0 / (1.0 + relative_variances.sum() / F64(games))
+}
+
+// Places newcomers and provisional contestants from results that all came at once, so no time
+// passes. Anyone who is established is a yardstick, and isn't changed. Returns how many results
+// were left out because they were between two yardsticks.
+pub fn Ladder.survey(edit self, results: Period<Id>) -> Int {
+  estimates = estimates_from(results, @ratings, @settings)
+  left_out = @results_between_yardsticks(results)
+  put_all(edit @ratings, @placed_ratings(results, estimates))
+  left_out
+}
+
+fn Ladder.placed_ratings(
+  self,
+  results: Period<Id>,
+  estimates: Map<Id, Estimate>,
+) -> Map<Id, Rating> {
+  var ratings = Map<Id, Rating>()
+  for id, opponents in results.tallies {
+    if @is_provisional(id) {
+      ratings[id] = placed(@rating(id), opponents, estimates[id], @settings.min_uncertainty)
+    }
+  }
+
+  ratings
+}
+
+fn Ladder.results_between_yardsticks(self, results: Period<Id>) -> Int {
+  var sides = 0
+  for id, opponents in results.tallies {
+    if @is_provisional(id) { continue }
+    for opponent, tally in opponents {
+      if not @is_provisional(opponent) { sides += tally.games() }
+    }
+  }
+
+  sides / 2
 }
 
 // Lets some periods pass in which nobody played.

@@ -1,0 +1,149 @@
+// Tests surveys on worked cases, as a user of the package sees them.
+import random
+import ratings { Ladder, Outcome, Period, Rating, Settings }
+
+fn ladder_with(ratings: [(Text, Int, Int)], settings: Settings = Settings {}) -> Ladder<Text> {
+  var ladder = Ladder<Text>.new(settings)
+  for (id, strength, uncertainty) in ratings {
+    ladder.set_rating(id, Rating { strength: F64(strength), uncertainty: F64(uncertainty) })
+  }
+
+  ladder
+}
+
+// Two contestants, and between them the first one's wins, losses and draws.
+type Row = (Text, Int, Int, Int, Text)
+
+fn votes(rows: [Row]) -> Period<Text> {
+  var results = Period<Text>.new()
+  for (a, wins, losses, draws, b) in rows {
+    for _ in 0..wins { results.add(a, :beat, b) }
+    for _ in 0..losses { results.add(a, :lost_to, b) }
+    for _ in 0..draws { results.add(a, :drew_with, b) }
+  }
+
+  results
+}
+
+fn is_at(ladder: Ladder<Text>, id: Text, strength: F64) -> Bool {
+  ladder.rating(id).strength.is_near(strength, 0.01)
+}
+
+test "10,000 votes establish two colas" {
+  var ladder = ladder_with([])
+  expect ladder.survey(votes([("A", 6000, 4000, 0, "B")])) == 0
+  expect is_at(ladder, "A", 1535.216) and is_at(ladder, "B", 1464.784)
+  expect ladder.rating("A").uncertainty == 30.0 and ladder.rating("B").uncertainty == 30.0
+  expect ladder.ranking().established.map(standing => standing.contestant) == ["A", "B"]
+  expect ladder.win_probability("A", "B").is_near(0.599, 0.0005)
+}
+
+test "with no floor, the colas have the same strengths and are known to a few points" {
+  var ladder = ladder_with([], Settings { min_uncertainty: 0.0 })
+  expect ladder.survey(votes([("A", 6000, 4000, 0, "B")])) == 0
+  expect is_at(ladder, "A", 1535.216) and is_at(ladder, "B", 1464.784)
+  expect ["A", "B"].all(id => 1.0 <= ladder.rating(id).uncertainty <= 6.0)
+}
+
+test "ten samples in a chain are spread along it" {
+  var ladder = ladder_with([])
+  expect ladder.survey(votes(List.filled_by(9, at => ("{at + 1}", 120, 80, 0, "{at + 2}")))) == 0
+  strengths = [
+    1802.813, 1733.929, 1666.243, 1599.407, 1533.079,
+    1466.921, 1400.593, 1333.757, 1266.071, 1197.187,
+  ]
+
+  for at, strength in strengths { expect is_at(ladder, "{at + 1}", strength) }
+}
+
+test "yardsticks place the others, and the results between them are left out" {
+  before = ladder_with([("R", 1900, 0), ("S", 1600, 50), ("P", 1700, 200), ("Z", 1400, 60)])
+  var ladder = copy before
+  results = votes([
+    ("A", 100, 100, 0, "R"),
+    ("A", 150, 50, 0, "B"),
+    ("P", 1, 0, 0, "B"),
+    ("R", 7, 2, 1, "S"),
+  ])
+  expect ladder.survey(results) == 10
+  expect is_at(ladder, "A", 1895.738) and is_at(ladder, "B", 1701.793)
+  expect not ladder.is_provisional("A") and not ladder.is_provisional("B")
+  expect is_at(ladder, "P", 1787.341) and ladder.is_provisional("P")
+  expect ["R", "S", "Z"].all(id => ladder.rating(id) == before.rating(id))
+  expect ladder.contestants() == ["R", "S", "P", "Z", "A", "B"]
+}
+
+test "a newcomer is hardly better known than their yardstick" {
+  var ladder = ladder_with([("Y", 1900, 100)])
+  expect ladder.survey(votes([("A", 500, 500, 0, "Y")])) == 0
+  expect is_at(ladder, "A", 1899.606) and 95.0 <= ladder.rating("A").uncertainty <= 110.0
+  expect ladder.rating("Y") == Rating { strength: 1900.0, uncertainty: 100.0 }
+}
+
+test "votes between two newcomers don't make up for one result against a yardstick" {
+  var ladder = ladder_with([("R", 1500, 0)])
+  expect ladder.survey(votes([("A", 500, 500, 0, "B"), ("A", 0, 0, 1, "R")])) == 0
+  expect ["A", "B"].all(id => is_at(ladder, id, 1500.0) and ladder.is_provisional(id))
+}
+
+test "nor does a crowd of newcomers, or another who knows the yardstick well" {
+  var ladder = ladder_with([("R", 1500, 0)])
+  crowd: List<Row> = List.filled_by(200, at => ("A", 50, 50, 0, "{at}"))
+  expect ladder.survey(votes(crowd + [("A", 0, 0, 1, "R"), ("B", 500, 500, 0, "R")])) == 0
+  expect ladder.ranking().established.map(standing => standing.contestant) == ["R", "B"]
+}
+
+test "a crowd of newcomers is hardly better known than the yardstick that they all met" {
+  var ladder = ladder_with([("Y", 1900, 100)])
+  ring = List.filled_by(50, at => ("{at}", 200, 200, 0, "{(at + 1) % 50}"))
+  expect ladder.survey(votes(ring + List.filled_by(50, at => ("{at}", 50, 50, 0, "Y")))) == 0
+  expect ladder.contestants().all(id => 95.0 <= ladder.rating(id).uncertainty <= 110.0)
+}
+
+test "newcomers with the same points in a round robin tie, in either order" {
+  rows: List<Row> = [
+    ("A", 1, 0, 0, "B"),
+    ("A", 0, 0, 1, "C"),
+    ("A", 0, 0, 1, "D"),
+    ("B", 1, 0, 0, "C"),
+    ("B", 1, 0, 0, "D"),
+    ("C", 0, 0, 1, "D"),
+  ]
+
+  var ladder = ladder_with([]), backward = ladder_with([])
+  expect ladder.survey(votes(rows)) == 0 and backward.survey(votes(rows.reversed())) == 0
+  expect ladder.rating("A") == ladder.rating("B") and is_at(ladder, "A", 1572.898)
+  expect ladder.rating("C") == ladder.rating("D") and is_at(ladder, "C", 1427.102)
+  expect ladder.ranking().provisional.size == 4
+  expect ladder.contestants().all(id => backward.rating(id) == ladder.rating(id))
+}
+
+test "two camps of newcomers get their odds at once" {
+  var ladder = ladder_with([])
+  rows = List.filled_by(400, at => ("first {at / 20}", 150, 50, 0, "second {at % 20}"))
+  expect ladder.survey(votes(rows)) == 0
+  for at in 0..20 {
+    expect is_at(ladder, "first {at}", 1595.409) and is_at(ladder, "second {at}", 1404.591)
+    expect 0.74 <= ladder.win_probability("first {at}", "second {at}") <= 0.76
+  }
+}
+
+test "the uncertainties of 200 photos after 6,000 votes are small and honest" {
+  var rng = random.new(each(1..=5)), results = Period<Int>.new(), ladder = Ladder<Int>.new()
+  truths = List.filled_by(200, _ => 1500.0 + 200.0 * rng.normal())
+  for _ in 0..6000 {
+    a = rng.below(200)
+    b = (a + 1 + rng.below(199)) % 200
+    chance = 1.0 / (1.0 + F64(10).pow((truths[b] - truths[a]) / 400.0))
+    results.add(a, if rng.chance(chance) { :beat } else { :lost_to }, b)
+  }
+
+  expect ladder.survey(results) == 0
+  found = List.filled_by(200, photo => (ladder.rating(photo), truths[photo]))
+  expect found.sum(((rating, _)) => rating.uncertainty) / 200.0 < 65.0
+
+  offset = found.sum(((rating, truth)) => rating.strength - truth) / 200.0
+  expect found.count(
+    ((rating, truth)) => (rating.strength - offset - truth).abs() <= 2.0 * rating.uncertainty
+  ) >= 180
+}
