@@ -4,7 +4,7 @@ import ./judge { Meeting, Share, judged }
 import ./period { Period, Tally }
 import ./rating { Rating, Uncertainty }
 import ./settings { Settings }
-import ./survey { Estimate, estimates_from, placed }
+import ./survey { Disconnected, Estimate, estimates_from, placed }
 
 pub type Ladder<Id: Key + Copy + Owned> {
   pub readonly settings: Settings,
@@ -237,7 +237,10 @@ fn reach(own: Uncertainty, meetings: [Meeting], settings: Settings) -> Share {
 // Places newcomers and provisional contestants from results that all came at once, so no time
 // passes. Anyone who is established is a yardstick, and isn't changed. Returns how many results
 // were left out because they were between two yardsticks.
-pub fn Ladder.survey(edit self, results: Period<Id>) -> Int {
+//
+// Every group that's joined by results has to hold a yardstick, or be the only group if nobody on
+// the ladder is established. Otherwise the survey is refused, and the ladder stays as it was.
+pub fn Ladder.survey(edit self, results: Period<Id>) -> Int fails Disconnected<Id> {
   estimates = estimates_from(results, @ratings, @settings)
   left_out = @results_between_yardsticks(results)
   put_all(edit @ratings, @placed_ratings(results, estimates))

@@ -7,6 +7,7 @@ import ./ladder
 import ./period
 import ./rating
 import ./settings
+import ./survey
 
 pub type Ladder<Id: Key + Copy + Owned> = ladder.Ladder<Id>
 pub type Ranking<Id: Owned> = ladder.Ranking<Id>
@@ -23,3 +24,5 @@ pub type Period<Id: Key + Copy + Owned> = period.Period<Id>
 pub type Outcome = period.Outcome
 pub type Tally = period.Tally
 pub type SameContestant = period.SameContestant
+
+pub type Disconnected<Id: Owned> = survey.Disconnected<Id>

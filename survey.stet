@@ -1,10 +1,25 @@
 // Works out what a survey's results say of those in it, and the ratings that follow.
+import graph { Components }
 import ./clusters { clusters_of, information_on }
 import ./field { Entrant, Pairing, links_at }
 import ./likeliest { likeliest_shifts }
 import ./period { Period, Tally }
 import ./rating { Rating, Uncertainty }
 import ./settings { Settings }
+
+// A survey that doesn't hang together would rank contestants whom nothing compares. These are the
+// groups that hold no yardstick. They and their members are in the order that they first appeared.
+pub data Disconnected<Id: Owned> { groups: List<List<Id>> }
+
+pub Disconnected<Id: Owned> is Shown {
+  fn text(self) -> Text {
+    if @groups.size == 1 {
+      return "a group in the survey has no result against anyone established"
+    }
+
+    "{@groups.size} groups in the survey have no result against each other or anyone established"
+  }
+}
 
 // How far a contestant's strength moves, and what the survey tells of it, as one over a variance.
 pub data Estimate { shift: F64, information: F64 }
@@ -14,10 +29,18 @@ pub fn estimates_from<Id: Key + Copy + Owned>(
   results: Period<Id>,
   ratings: Map<Id, Rating>,
   settings: Settings,
-) -> Map<Id, Estimate> {
+) -> Map<Id, Estimate> fails Disconnected<Id> {
   ids = results.contestants()
   field = field_of(results, ratings, settings)
   clusters = clusters_of(field)
+  adrift = groups_without_yardstick(field, clusters)
+
+  // If nobody is established, one group can set the ladder's level.
+  is_anyone_established = ratings.any((_, rating) => not settings.is_provisional(rating))
+  if adrift.size > if is_anyone_established { 0 } else { 1 } {
+    fail Disconnected<Id> { groups: adrift.map(group => group.map(at => ids[at])) }
+  }
+
   shifts = likeliest_shifts(field)
   information = information_on(field, clusters, links_at(field, shifts))
 
@@ -46,6 +69,13 @@ fn field_of<Id: Key + Copy + Owned>(
       pairings: opponents.map((opponent, tally) => Pairing { opponent: places[opponent], tally }),
     }
   })
+}
+
+// A cluster that met no yardstick is a whole group, since nothing else could join it to another.
+fn groups_without_yardstick(field: [Entrant], clusters: Components) -> List<List<Int>> {
+  clusters.to_lists().filter(members => members.all(at => {
+    not field[at].is_yardstick and not field[at].pairings.any(it => field[it.opponent].is_yardstick)
+  }))
 }
 
 // The survey never takes the uncertainty below `floor`, and leaves alone one that's below it.

@@ -1,6 +1,7 @@
 // Tests surveys on worked cases, as a user of the package sees them.
+import json
 import random
-import ratings { Ladder, Outcome, Period, Rating, Settings }
+import ratings { Disconnected, Ladder, Period, Rating, Settings }
 
 fn ladder_with(ratings: [(Text, Int, Int)], settings: Settings = Settings {}) -> Ladder<Text> {
   var ladder = Ladder<Text>.new(settings)
@@ -146,4 +147,53 @@ test "the uncertainties of 200 photos after 6,000 votes are small and honest" {
   expect found.count(
     ((rating, truth)) => (rating.strength - offset - truth).abs() <= 2.0 * rating.uncertainty
   ) >= 180
+}
+
+// The groups that a survey is refused with. It also checks that the ladder is left as it was.
+fn refused_groups(before: Ladder<Text>, rows: [Row]) -> List<List<Text>> {
+  var ladder = copy before
+  results = votes(rows)
+  _ = ladder.survey(results) catch refusal {
+    expect json.encode(ladder) == json.encode(before)
+    return refusal.groups
+  }
+
+  panic("the survey was accepted")
+}
+
+const two_groups: List<Row> = [("A", 1, 0, 0, "B"), ("C", 1, 0, 0, "D"), ("E", 1, 0, 0, "A")]
+
+test "if nobody is established, a survey with two groups is refused with both" {
+  ladder = each(ladder_with([]), ladder_with([("C", 1500, 111), ("Z", 1500, 200)]))
+  expect refused_groups(ladder, two_groups) == [["A", "B", "E"], ["C", "D"]]
+}
+
+test "a group that holds no yardstick is refused" {
+  ladder = ladder_with([("C", 1500, each(0, 50, 110))])
+  expect refused_groups(ladder, two_groups) == [["A", "B", "E"]]
+}
+
+test "a group needs a yardstick even if nobody in the survey is established" {
+  expect refused_groups(ladder_with([("Z", 1500, 50)]), [("A", 1, 0, 0, "B")]) == [["A", "B"]]
+}
+
+test "a draw joins two groups, and so does a yardstick in each" {
+  var joined = ladder_with([]), anchored = ladder_with([("B", 1500, 50), ("C", 1500, 50)])
+  expect joined.survey(votes(two_groups + [("D", 0, 0, 1, "E")])) == 0
+  expect anchored.survey(votes(two_groups)) == 0
+  expect joined.contestants().size == 5 and anchored.contestants().size == 5
+}
+
+test "an empty survey is accepted, and changes nothing" {
+  before = each(ladder_with([]), ladder_with([("Z", 1500, 50), ("P", 1700, 200)]))
+  var ladder = copy before
+  expect ladder.survey(votes([])) == 0
+  expect json.encode(ladder) == json.encode(before)
+}
+
+test "a refusal says what the survey lacks" {
+  expect "{Disconnected<Int> { groups: [[1, 2]] }}"
+    == "a group in the survey has no result against anyone established"
+  expect "{Disconnected<Int> { groups: [[1, 2], [3, 4]] }}"
+    == "2 groups in the survey have no result against each other or anyone established"
 }
