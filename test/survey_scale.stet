@@ -1,0 +1,69 @@
+// Places 20,000 photos from a million votes, for pairings of several shapes. It checks the time,
+// and that the strengths are the likeliest ones.
+import random
+import ratings { Ladder, Period }
+
+const photos = 20_000
+const votes = 1_000_000
+
+// Those in which news travels slowly from one end to the other are the hardest.
+type Shape = at_random | unanimous | chain | unanimous_chain | star | close_rivals
+
+data Unmet { what: Text }
+
+fn pair_for(shape: Shape, vote: Int, edit rng: random.Rng) -> (Int, Int) {
+  photo = vote % (photos - 1)
+  other = (photo + 1 + rng.below(photos - 1)) % photos
+  match shape {
+    :at_random | :unanimous => (photo, other)
+    :chain | :unanimous_chain => (photo, photo + 1)
+    :star => (photo + 1, 0)
+    // A thin chain, in which a few neighbors get most of the votes.
+    :close_rivals => if vote < photos { (photo, photo + 1) } else { (vote % 99, vote % 99 + 1) }
+  }
+}
+
+fn chance(strength: F64, opponent: F64) -> F64 {
+  1.0 / (1.0 + F64(10).pow((opponent - strength) / 400.0))
+}
+
+// Each vote is a winner and a loser.
+fn simulated_votes(shape: Shape) -> List<(Int, Int)> {
+  var rng = random.new(1)
+  truths = List.filled_by(photos, _ => 1500.0 + 200.0 * rng.normal())
+  List.filled_by(votes, vote => {
+    (a, b) = pair_for(shape, vote, edit rng)
+    is_unanimous = shape == :unanimous or shape == :unanimous_chain
+    has_won = if is_unanimous { a < b } else { rng.chance(chance(truths[a], truths[b])) }
+    if has_won { (a, b) } else { (b, a) }
+  })
+}
+
+// No strength is further from the likeliest one than the pulls that are left unbalanced allow.
+fn most_error(ladder: Ladder<Text>, results: [(Int, Int)]) -> F64 {
+  strengths = List.filled_by(photos, photo => ladder.rating("photo {photo}").strength)
+  var pulls = strengths.map(strength => 1500.0 - strength)
+  for (winner, loser) in results {
+    pull = 350.0 * 350.0 * F64(10).ln() / 400.0 * chance(strengths[loser], strengths[winner])
+    pulls[winner] += pull
+    pulls[loser] -= pull
+  }
+
+  pulls.sum(pull => pull * pull).sqrt()
+}
+
+fn main() {
+  for shape in Shape.all {
+    results = simulated_votes(shape)
+    start = Clock.monotonic()
+    var ladder = Ladder<Text>.new(), survey = Period<Text>.new()
+    for (winner, loser) in results { survey.add("photo {winner}", :beat, "photo {loser}") }
+    _ = ladder.survey(survey)
+    took = Clock.monotonic() - start
+
+    error = most_error(ladder, results)
+    Console.print("{shape.name} took {took}, and is within {error.to_fixed(6)}")
+    if took >= 30s { fail Unmet { what: "the time" } }
+    if not error <= 0.01 { fail Unmet { what: "the strengths" } }
+  }
+}
