@@ -59,11 +59,16 @@ fn newton_step(slope: [F64], links: [List<Link>], leeways: [F64]) -> List<F64> {
 
   var step = List.filled(slope.size, 0.0), rest = copy slope
   var direction = times(scales, rest)
-  var progress = exact_dot(rest, direction)
+  at_first = exact_dot(rest, direction)
+  var progress = at_first
   loop {
     // The curvature is at least 1 in every direction, so the step is off by no more than this.
     error = largest(leeways) * exact_dot(rest, rest).sqrt()
-    if error <= 0.1 * max(close_enough, largest(times(leeways, step))) { return step }
+    length = largest(times(leeways, step))
+    if error <= 0.1 * max(close_enough, length) { return step }
+
+    // The curvature changes over a long step, so finding that one closely would be wasted work.
+    if length > safe_step and progress <= 0.01 * at_first { return step }
 
     fall = fall_over(direction, links, leeways)
     distance = progress / exact_dot(direction, fall)
