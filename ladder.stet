@@ -4,7 +4,7 @@ import ./judge { Meeting, Share, judged }
 import ./period { Period, Tally }
 import ./rating { Rating, Uncertainty }
 import ./settings { Settings }
-import ./survey { Disconnected, Estimate, estimates_from, placed }
+import ./survey { Disconnected, Estimate, estimates_from, is_fair_placing, placed }
 
 pub type Ladder<Id: Key + Copy + Owned> {
   pub readonly settings: Settings,
@@ -241,6 +241,24 @@ fn reach(own: Uncertainty, meetings: [Meeting], settings: Settings) -> Share {
 // Every group that's joined by results has to hold a yardstick, or be the only group if nobody on
 // the ladder is established. Otherwise the survey is refused, and the ladder stays as it was.
 pub fn Ladder.survey(edit self, results: Period<Id>) -> Int fails Disconnected<Id> {
+  claim identical(@settings, old @settings)
+  claim if fails { identical(self, old self) }
+  claim if succeeds {
+    every id: Id { @has(id) == ((old self).has(id) or results.tallies.has(id)) }
+  }
+
+  // Yardsticks and those who took no part are left exactly as they were.
+  claim every id: Id {
+    if not (results.tallies.has(id) and (old self).is_provisional(id)) {
+      identical(@rating(id), (old self).rating(id))
+    }
+  }
+
+  claim every id: Id { stays_if_fixed(@rating(id), (old self).rating(id)) }
+  claim every id, opponents in results.tallies {
+    is_fair_placing(@rating(id), (old self).rating(id), opponents, @settings.min_uncertainty)
+  }
+
   estimates = estimates_from(results, @ratings, @settings)
   left_out = @results_between_yardsticks(results)
   put_all(edit @ratings, @placed_ratings(results, estimates))
@@ -252,6 +270,16 @@ fn Ladder.placed_ratings(
   results: Period<Id>,
   estimates: Map<Id, Estimate>,
 ) -> Map<Id, Rating> {
+  claim every id: Id {
+    result.has(id) == (results.tallies.has(id) and @is_provisional(id))
+  }
+
+  claim every id, opponents in results.tallies {
+    if @is_provisional(id) {
+      is_fair_placing(result[id], @rating(id), opponents, @settings.min_uncertainty)
+    }
+  }
+
   var ratings = Map<Id, Rating>()
   for id, opponents in results.tallies {
     if @is_provisional(id) {

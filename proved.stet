@@ -31,6 +31,7 @@ fn call_each<Id: Key + Copy + Owned>(
   _ = period.tally(a)
   ladder.set_rating(a, rating)
   ladder.rate(period)
+  _ = ladder.survey(period)
   ladder.remove(b)
   _ = ladder.is_provisional(b)
   _ = ladder.win_probability(a, b)

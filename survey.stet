@@ -85,6 +85,8 @@ pub fn placed<Id: Key + Copy + Owned>(
   estimate: Estimate,
   floor: Uncertainty,
 ) -> Rating {
+  claim is_fair_placing(result, before, opponents, floor)
+
   // The search ends a hair from the peak, which could give a shift of almost 0 the wrong sign.
   var shift = estimate.shift
   if opponents.all((_, tally) => tally.losses == 0 and tally.draws == 0) { shift = max(shift, 0.0) }
@@ -96,4 +98,20 @@ pub fn placed<Id: Key + Copy + Owned>(
     strength: before.strength + shift,
     uncertainty: min(before.uncertainty, max(narrowed, floor)),
   }
+}
+
+// Only winning costs no strength, only losing adds none, and the uncertainty neither rises nor
+// passes the floor.
+pub spec fn is_fair_placing<Id: Key + Copy + Owned>(
+  after: Rating,
+  before: Rating,
+  opponents: Map<Id, Tally>,
+  floor: Uncertainty,
+) -> Bool {
+  spec only_won = opponents.all((_, tally) => tally.has_only_wins())
+  spec only_lost = opponents.all((_, tally) => tally.has_only_losses())
+  (not only_won or after.strength >= before.strength)
+    and (not only_lost or after.strength <= before.strength)
+    and after.uncertainty <= before.uncertainty
+    and after.uncertainty >= min(before.uncertainty, floor)
 }
