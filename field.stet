@@ -16,36 +16,48 @@ pub fn Entrant.leeway(self) -> F64 {
   if @is_yardstick { 0.0 } else { @start.uncertainty }
 }
 
-// How firmly a pairing's results hold the gap between the two sides, as one over a variance.
-pub data Link { opponent: Size, information: F64 }
+// For each entrant, how many points ahead they are in each of their pairings.
+pub type Leads = List<List<F64>>
 
-// Each entrant's links, once each strength has moved by its shift.
-pub fn links_at(field: [Entrant], shifts: [F64]) -> List<List<Link>> {
-  List.filled_by(field.size, at => field[at].pairings.map(pairing => {
-    upset = probability(-log_odds(field, shifts, at, pairing.opponent).abs())
-    per_game = log_odds_per_point * log_odds_per_point * upset * (1.0 - upset)
-    Link { opponent: pairing.opponent, information: F64(pairing.tally.games()) * per_game }
+pub fn starting_leads(field: [Entrant]) -> Leads {
+  field.map(entrant => {
+    entrant.pairings.map(pairing => entrant.start.strength - field[pairing.opponent].start.strength)
+  })
+}
+
+// The leads once each strength has moved by its shift.
+pub fn shifted(field: [Entrant], leads: Leads, shifts: [F64]) -> Leads {
+  List.filled_by(field.size, at => List.filled_by(leads[at].size, nth => {
+    leads[at][nth] + (shifts[at] - shifts[field[at].pairings[nth].opponent])
   }))
 }
 
-// How much more an entrant scored than the shifted strengths would expect.
-pub fn excess_score(field: [Entrant], shifts: [F64], at: Size) -> F64 {
+// How firmly a pairing's results hold the gap between the two sides, as one over a variance.
+pub data Link { opponent: Size, information: F64 }
+
+pub fn links_at(field: [Entrant], leads: Leads) -> List<List<Link>> {
+  List.filled_by(field.size, at => List.filled_by(leads[at].size, nth => {
+    Pairing { opponent, tally } = field[at].pairings[nth]
+    upset = upset_chance(leads[at][nth])
+    per_game = log_odds_per_point * log_odds_per_point * upset * (1.0 - upset)
+    Link { opponent, information: F64(tally.games()) * per_game }
+  }))
+}
+
+// How much more the entrant scored than would be expected with these leads.
+pub fn Entrant.excess_score(self, leads: [F64]) -> F64 {
   var terms = List<F64>()
-  for pairing in field[at].pairings {
+  for nth, pairing in @pairings {
     games = F64(pairing.tally.games())
     score = F64(pairing.tally.wins) + F64(pairing.tally.draws) / 2.0
+    upsets = games * upset_chance(leads[nth])
 
-    // This works from the underdog's chance, since the favorite's may round to 1. The score is a
-    // term of its own, so that only its total matters, and not whom it was scored against.
-    lead = log_odds(field, shifts, at, pairing.opponent)
-    upsets = games * probability(-lead.abs())
-    terms.extend(if lead > 0.0 { [score - games, upsets] } else { [score, -upsets] })
+    // The score is a term of its own, so that only its total matters, and not whom it was against.
+    terms.extend(if leads[nth] > 0.0 { [score - games, upsets] } else { [score, -upsets] })
   }
 
   exact_sum(terms)
 }
 
-fn log_odds(field: [Entrant], shifts: [F64], at: Size, opponent: Size) -> F64 {
-  start_lead = field[at].start.strength - field[opponent].start.strength
-  log_odds_per_point * (start_lead + (shifts[at] - shifts[opponent]))
-}
+// The underdog's chance, which stays precise where the favorite's would round to 1.
+fn upset_chance(lead: F64) -> F64 { probability(-log_odds_per_point * lead.abs()) }

@@ -3,7 +3,7 @@
 // The log of the likelihood has one peak, which Newton's method climbs. A *position* gives each
 // entrant's shift in units of their leeway, so that every starting rating pulls back equally hard.
 import math { exact_dot, exact_sum }
-import ./field { Entrant, Link, excess_score, links_at }
+import ./field { Entrant, Leads, Link, links_at, shifted, starting_leads }
 import ./rating { log_odds_per_point }
 
 // The search ends with a step that moves nobody by more than this many points.
@@ -13,45 +13,49 @@ const close_enough = 1e-5
 // The curvature then changes too little for the step to end lower than it began.
 const safe_step = 0.5 / log_odds_per_point
 
+// The leads follow from the position, but are carried along beside it. Worked out afresh from huge
+// shifts, a close pairing's would be so coarse that the search could go round in circles.
+type Point { position: List<F64>, leads: Leads }
+
 // How far each entrant's strength moves, in points.
 pub fn likeliest_shifts(field: [Entrant]) -> List<F64> {
   leeways = field.map(entrant => entrant.leeway())
-  var position = List.filled(field.size, 0.0)
+  var point = Point { position: List.filled(field.size, 0.0), leads: starting_leads(field) }
   loop {
-    shifts = times(leeways, position)
-    step = newton_step(slope_at(field, position), links_at(field, shifts), leeways)
+    step = newton_step(point.slope(field), links_at(field, point.leads), leeways)
     length = largest(times(leeways, step))
 
-    // A float can't hold a shift of many billions as closely as that.
-    if length <= max(close_enough, 1e-14 * largest(shifts)) {
-      return times(leeways, moved(position, 1.0, step))
+    // A float can't hold a shift of many billions as closely as `close_enough`.
+    if length <= max(close_enough, 1e-14 * largest(times(leeways, point.position))) {
+      return times(leeways, moved(point.position, 1.0, step))
     }
 
     // Far from the peak, a whole step can overshoot it.
-    var share = 1.0
-    while share * length > safe_step and is_past_peak(field, moved(position, share, step), step) {
+    var share = 1.0, next = point.after(share, step, field)
+    while share * length > safe_step and exact_dot(next.slope(field), step) < 0.0 {
       share /= 2.0
+      next = point.after(share, step, field)
     }
 
-    position = moved(position, share, step)
+    point = next
   }
 }
 
-fn is_past_peak(field: [Entrant], position: [F64], direction: [F64]) -> Bool {
-  exact_dot(slope_at(field, position), direction) < 0.0
+fn Point.after(self, share: F64, step: [F64], field: [Entrant]) -> Point {
+  shifts = List.filled_by(field.size, at => share * step[at] * field[at].leeway())
+  Point { position: moved(@position, share, step), leads: shifted(field, @leads, shifts) }
 }
 
 // The slope of the log of the likelihood: the pull of the results, less that of the start.
-fn slope_at(field: [Entrant], position: [F64]) -> List<F64> {
-  leeways = field.map(entrant => entrant.leeway())
-  shifts = times(leeways, position)
+fn Point.slope(self, field: [Entrant]) -> List<F64> {
   List.filled_by(field.size, at => {
-    leeways[at] * log_odds_per_point * excess_score(field, shifts, at) - position[at]
+    field[at].leeway() * log_odds_per_point * field[at].excess_score(@leads[at]) - @position[at]
   })
 }
 
-// Finds the step over which the slope would fall to 0, to within a tenth of its length. This is the
-// method of conjugate gradients, with each entrant scaled by their own curvature.
+// Finds the step over which the slope would fall to 0. A short one is right to within a tenth of
+// its length. This is the method of conjugate gradients, with each entrant scaled by their own
+// curvature.
 fn newton_step(slope: [F64], links: [List<Link>], leeways: [F64]) -> List<F64> {
   scales = List.filled_by(links.size, at => {
     1.0 / (1.0 + leeways[at] * leeways[at] * exact_sum(links[at].map(link => link.information)))

@@ -85,3 +85,26 @@ test "the search ends in the right place from the widest range" {
   shifts = likeliest_shifts(field_of([far, far, yardstick], [(0, 1, even), (1, 2, even)]))
   expect shifts[..2].all(shift => (far.0.strength + shift).is_near(2500.0, 0.001))
 }
+
+// The search once went round in circles here, as the first entrant's shift is so coarse a float.
+test "the search ends when a huge shift closes a busy pairing" {
+  starts = [
+    (769671416.6401901, 1e6),
+    (1081457.024272651, 537513.862726928),
+    (3295860.5310662817, 237559.64758080003),
+    (669849177386193.9, 1.7263969254970364),
+    (162705932.08818907, 1e6),
+  ].map(((strength, uncertainty)) => (Rating { strength, uncertainty }, false))
+  field = field_of(starts, [
+    (0, 3, Tally { wins: 597_840, losses: 536_132 }),
+    (1, 2, Tally { wins: 7, losses: 39_854 }),
+    (2, 3, Tally { wins: 196 }),
+    (2, 4, Tally { losses: 98 }),
+  ])
+  shifts = likeliest_shifts(field)
+  lead = field[0].start.strength - field[3].start.strength + shifts[0] - shifts[3]
+
+  // This balances the pull of the start, by hand. Floats of this size are an eighth of a point
+  // apart.
+  expect lead.is_near(-52.8, 0.5)
+}

@@ -1,7 +1,7 @@
 // Works out what a survey's results say of those in it, and the ratings that follow.
 import graph { Components }
 import ./clusters { clusters_of, information_on }
-import ./field { Entrant, Pairing, links_at }
+import ./field { Entrant, Pairing, links_at, shifted, starting_leads }
 import ./likeliest { likeliest_shifts }
 import ./period { Period, Tally }
 import ./rating { Rating, Uncertainty }
@@ -42,7 +42,8 @@ pub fn estimates_from<Id: Key + Copy + Owned>(
   }
 
   shifts = likeliest_shifts(field)
-  information = information_on(field, clusters, links_at(field, shifts))
+  links = links_at(field, shifted(field, starting_leads(field), shifts))
+  information = information_on(field, clusters, links)
 
   var estimates = Map<Id, Estimate>()
   for at, id in ids {
