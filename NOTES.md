@@ -1,7 +1,7 @@
 # Notes
 
 ## Open questions about the spec
-None.
+- The ticket on surveys says that with no yardstick, enough votes establish everyone. Should that cover a contestant who wins or loses every vote? Nothing says how far from the rest they are, so for now they keep a wide uncertainty, and 10,000 wins with no loss leave them provisional.
 
 ## Rules that must always hold
 1. Every result in a period is judged against the ratings held when it began, so the order of the results doesn't affect any rating.
@@ -27,7 +27,7 @@ None.
 - Wins and losses are counted in the period only. The ladder keeps no lifetime record.
 - Beyond the limits of rule 6, wins against unknown opponents can move a rating further. A newcomer who beats five opponents rated 1600 reaches 1939 if they're ± 30, and 1965 if they're ± 350. One win can do the same to a contestant whose own uncertainty is over 400.
 - Strength isn't conserved. In a game between an uncertain contestant and a well-known one, the first moves further.
-- Two contestants tie exactly if they began level, met the same opponents as often, and scored the same against each set of opponents who are equally well known and were met equally often. So do newcomers with the same points in a round robin.
+- In a period, two contestants tie exactly if they began level, met the same opponents as often, and scored the same against each set of opponents who are equally well known and were met equally often. So do newcomers with the same points in a round robin, in a survey too.
 - Contestants who tie in the ranking are listed in the order that they joined, except that a removal moves the last one into the gap.
 - The floor applies to the uncertainty after the drift, so results leave alone one that's still below `min_uncertainty` then. The drift leaves alone one that was set above a newcomer's.
 - The ladder doesn't remember periods, so one that's rated twice counts twice. A survey that's submitted twice counts twice for those who were still provisional after the first time.

@@ -31,6 +31,47 @@ fn main() {
 
 A contestant's id can be any Map key that owns its data, such as a Text, an Int or your own variant. [demo/main.stet](demo/main.stet) runs a club's season, and `stet run demo/main.stet` builds and runs it.
 
+## Surveys
+**Use a survey when the votes all come at once,** as in a tasting or a photo contest, or to place a batch of new entries among those that you know. **Use periods when results keep coming,** and strengths may change. A survey never changes anyone who is established, so later votes among the established belong in periods.
+
+A survey's results are collected in a `Period` too:
+
+```stet
+import local/ratings { Ladder, Period }
+
+fn main() {
+  var votes = Period<Text>.new()
+  for _ in 0..120 { votes.add("Cola", :beat, "Lime") }
+  for _ in 0..80 { votes.add("Lime", :beat, "Cola") }
+  for _ in 0..150 { votes.add("Lime", :beat, "Root") }
+  for _ in 0..50 { votes.add("Root", :beat, "Lime") }
+
+  var ladder = Ladder<Text>.new()
+  left_out = ladder.survey(votes) catch refusal {
+    Console.print("Nothing compares these with the rest: {refusal.groups}")
+    return
+  }
+
+  Console.print("{left_out} votes were left out")  // 0
+  for standing in ladder.ranking().established {
+    // Cola 1610, Lime 1540, Root 1350
+    Console.print("{standing.contestant} {standing.rating.strength.to_fixed(0)}")
+  }
+}
+```
+
+**Who is placed.** Anyone who is established when the survey begins, fixed ratings included, is a *yardstick*, and counts at the strength that it holds. Everyone else in it is *placed*, starting from their rating or a newcomer's. Results between two yardsticks are left out. No time passes, so nobody drifts.
+
+**Strengths** are the ones that are likeliest together, to within 0.01, given all of the results and the starting ratings. A draw is half a win and half a loss, rematches count in full, and nobody is held back.
+
+**Uncertainties** never rise, and the floor applies. With no yardstick, one says how well a contestant is placed within that field. With yardsticks, it also covers how well the group is tied to them, so votes among newcomers can't make up for an uncertain yardstick, or for hardly any results against one. NOTES.md has the exact rule, which has two limits:
+- Where two parts of a group are joined by few results, or by a long chain, the uncertainties may be too small. Two pairs with 1,000 votes each are all ± 30, even if just one vote compares the pairs. So spread the comparisons around.
+- A contestant who wins or loses every vote may stay provisional however many there are, since nothing says how far from the rest it is.
+
+**A survey has to hang together.** A *group* is all those who are joined by a chain of results. If anyone on the ladder is established, every group must hold a yardstick, and if nobody is, there must be only one group. Otherwise the survey fails with `Disconnected` and changes nothing. Its `groups` are those that hold no yardstick, and they and their members are in the order that they first appeared. Add a comparison for each, and submit the survey again. An empty survey is accepted. To catch just this failure among others, give it a name, as in `type Refusal = Disconnected<Text>` and `catch Refusal { groups } { … }`.
+
+A million votes among 20,000 photos take about 3 seconds and 400 MB, and the hardest pairings that were tried took under 10 seconds. Starting ratings that say almost nothing slow down long chains and unanimous votes: with newcomers at ± 10,000 those take up to about half a minute, and at ± 1,000,000 several minutes or more.
+
 ## Calls
 | On a `Period` | What it does |
 |-|-|
@@ -41,6 +82,7 @@ A contestant's id can be any Map key that owns its data, such as a Text, an Int 
 | On a `Ladder` | What it does |
 |-|-|
 | `rate(period)` | Folds in a period. New contestants join, every rating that isn't fixed gets the period's drift, and results then move and narrow the ratings of those who played. |
+| `survey(period)` | Places newcomers and provisional contestants from results that all came at once, and returns how many results were left out. It fails with `Disconnected` if they don't hang together. |
 | `skip(n)` | Lets `n` periods pass in which nobody played. |
 | `rating(a)` | Returns a `strength` and an `uncertainty`. Anyone unknown has a newcomer's. |
 | `win_probability(a, b)` | Returns the chance that `a` beats `b`, where a draw counts as half a win. |
@@ -61,10 +103,10 @@ Pass any of these to `new`, as in `Ladder<Text>.new(Settings { drift: 0.0, min_u
 
 Building settings or a rating that's out of range panics. Reading them from JSON fails with the reason instead.
 
-## How it rates
+## How it rates a period
 The model is that of Mark Glickman's Glicko system, and for a few games the answers are close to Glicko's too. Its formula can overshoot by thousands of points in a busy period, so this package solves for the most likely strength, discounts rematches against an uncertain opponent, and allows for the opponents' ratings moving too.
 
-Results against unknown opponents say little, however many there are, so **submit your results in several periods and not in one**. Five to ten results for each contestant in a period works well. Two colas stay provisional after one period of 10,000 votes.
+Results against unknown opponents say little, however many there are, so **submit your results in several periods and not in one**, or else as a survey. Five to ten results for each contestant in a period works well. Two colas stay provisional after one period of 10,000 votes.
 
 **Time passes for those who play too.** They first get the period's drift, just as absence would give it, and their results are then judged against the ratings that their opponents held when the period began. So a game that says little can leave someone more uncertain than before, though never more than absence would have. Set `drift` to how far strengths really wander. If that's 35 points a period and everyone plays eight games in each, then after 50 periods ratings are typically about 85 points off, and about 95% of the true strengths are within two uncertainties.
 
@@ -87,11 +129,13 @@ A period takes memory for each pair that met, and `rate` visits everyone on the 
 ## What's proved
 The proofs are for Text ids, for any settings and for calls that return, and they include the rounding of floats.
 - A period counts each result once for each side, and its total wins equal its total losses.
-- A new rating is worked out from just the contestant's own results, the settings and the ratings held when the period began. That it's the right rating is only tested.
-- A contestant who only won never loses strength, and one who only lost never gains any.
+- A period's new rating is worked out from just the contestant's own results, the settings and the ratings held when the period began. That it's the right rating is only tested.
+- A contestant who only won never loses strength, and one who only lost never gains any, in a period or in a survey.
 - Playing never leaves anyone more uncertain than absence would have, and with no drift it never raises an uncertainty. It never takes one below `min_uncertainty`.
 - Absence never changes strength, and never lowers uncertainty. Unless the rating is fixed, it adds the drift until a newcomer's uncertainty is reached, and no further. The proof takes std's `hypot` as it is, so the amounts are tested too.
 - A rating whose uncertainty is 0 is changed neither by results nor by absence.
+- A survey changes no rating but those of the newcomers and provisional contestants in it, and adds just those newcomers to the ladder. One that's refused changes nothing. Which surveys are refused is only tested.
+- A survey never raises an uncertainty, and never takes one below `min_uncertainty`.
 - Anyone who isn't on the ladder has the `newcomer` setting's rating, and is provisional.
 - Setting or removing one contestant's rating changes nobody else's.
 - A pairing's chance is worked out from those two contestants' ratings. The formula is only tested.
@@ -107,9 +151,11 @@ The prover can't follow `exp`, so no proof says how far results move a rating, o
 - That an upset against a well-known opponent moves a rating most, for one game and for uncertainties up to 350. NOTES.md says where that stops.
 - That busy periods settle at the true odds, for two rivals and for camps of many sizes, and that equally well-known camps up to ± 110 never pass the odds that they scored. The camps of 1,000 were measured by hand.
 - How far a busy period is held back, and that newcomers and those with five games or fewer aren't.
-- That the order of a period's results doesn't change any rating.
+- That a survey's search ends, and finds the likeliest strengths: on worked cases, generated results, and a million votes in six shapes, which are timed too.
+- A survey's uncertainties, the groups that it's refused with and the count that's left out: against a plain model. Among 200 simulated photos, at least 90% of the true strengths are within two uncertainties.
+- That the order of a period's or a survey's results doesn't change any rating.
 - The win probabilities, including that the two sides' add up to one.
-- That newcomers with the same points in a round robin tie exactly, as do others in the cases that NOTES.md gives.
+- That newcomers with the same points in a round robin tie exactly, in a period or in a survey, as do others in a period in the cases that NOTES.md gives.
 - The order of ties in the ranking, and that a saved ladder reads back exactly.
 
 That every strength is finite and every uncertainty is in range is checked as the program runs.

@@ -197,3 +197,40 @@ test "a refusal says what the survey lacks" {
   expect "{Disconnected<Int> { groups: [[1, 2], [3, 4]] }}"
     == "2 groups in the survey have no result against each other or anyone established"
 }
+
+test "a survey's ratings are ordinary ones, and later votes among the established need a period" {
+  var ladder = ladder_with([])
+  expect ladder.survey(votes([("A", 6000, 4000, 0, "B")])) == 0
+  var by_hand = ladder_with([])
+  for id in ["A", "B"] { by_hand.set_rating(id, ladder.rating(id)) }
+
+  later = votes([("B", 3, 0, 0, "A")])
+  expect ladder.survey(later) == 3 and json.encode(ladder) == json.encode(by_hand)
+
+  ladder = json.decode<Ladder<Text>>(json.encode(ladder))
+  ladder.rate(later)
+  by_hand.rate(later)
+  expect json.encode(ladder) == json.encode(by_hand) and ladder.rating("A").strength < 1535.0
+}
+
+test "the taste test in README.md gives the ranking that it shows" {
+  var ladder = ladder_with([])
+  expect ladder.survey(votes([("Cola", 120, 80, 0, "Lime"), ("Lime", 150, 50, 0, "Root")])) == 0
+  expect ladder.ranking().established.map(it => "{it.contestant} {it.rating.strength.to_fixed(0)}")
+    == ["Cola 1610", "Lime 1540", "Root 1350"]
+}
+
+// These two are the limits that README.md gives.
+test "a sample that wins every vote stays provisional, since nothing says how far ahead it is" {
+  var ladder = ladder_with([])
+  expect ladder.survey(votes([("A", 10_000, 0, 0, "B"), ("B", 500, 500, 0, "C")])) == 0
+  expect ladder.ranking().provisional.map(standing => standing.contestant) == ["A"]
+  expect ladder.win_probability("A", "B") > 0.99
+}
+
+test "two busy pairs that one vote joins are all established" {
+  var ladder = ladder_with([])
+  rows: List<Row> = [("A", 500, 500, 0, "B"), ("C", 500, 500, 0, "D"), ("B", 1, 0, 0, "C")]
+  expect ladder.survey(votes(rows)) == 0
+  expect ladder.contestants().all(id => ladder.rating(id).uncertainty == 30.0)
+}
