@@ -1,7 +1,7 @@
 # Notes
 
 ## Open questions about the spec
-- The ticket on surveys says that with no yardstick, enough votes establish everyone. Should that cover a contestant who wins or loses every vote? Nothing says how far from the rest they are, so for now they keep a wide uncertainty, and 10,000 wins with no loss leave them provisional.
+- Should the lowest strength lift everyone who was set by hand below it? The ticket says that anyone who would come out below it comes out at it, which for them can break rules 2, 3, 7, 8 and 9. Those rules are kept, as the first of the other rules says, so such a contestant can stay below it. A club that wants nobody there has to set no rating below it.
 
 ## Rules that must always hold
 1. Every result in a period is judged against the ratings held when it began, so the order of the results doesn't affect any rating.
@@ -17,6 +17,11 @@
 11. A survey never raises an uncertainty.
 
 ## Other rules
+- **Anyone whom a period or a survey would leave below the lowest strength comes out at exactly that strength,** with the uncertainty that they'd have had anyway. The exceptions are all for someone who began below it, which takes a rating that was set by hand:
+  - If they're fixed, absent or a yardstick, their strength stays as it is (rules 8, 3 and 9).
+  - If they only lost, it stays as it is too, and neither rises nor falls further (rule 2).
+  - If the period is busy for them, they're lifted no higher than the strength that their results alone show, and stay as they are if that's below their own (rule 7).
+- Results that end at the lowest strength all move a rating equally, however surprising they were. Being lifted to it doesn't count toward a busy period's share.
 - **A busy period moves a rating by at most the share u² / (u² + o²).** The strength goes at most that share of the way to the one that the period's results alone show, and the variance falls by at most that share. Here u is the contestant's uncertainty, and o² is the mean over their games of the square of the opponent's, which counts as no more than u and no more than 150. Both are those held when the period began, with its drift added. A period is busy for anyone who plays more than five games in it, unless u is a newcomer's or more. So the share is a half among equals at up to ± 150, is never less, and is 1 against fixed ratings.
 - The strength that results alone show is the likeliest one if the old rating is ignored. It's infinite for someone who only won or only lost, so their strength is never held back.
 - **A survey leaves each contestant whom it places with the uncertainty 1 / √(1/u² + 1/v),** where u is the one that they started with, and v = (1 + P·T) / (P + Y). The floor then applies as in a period.
