@@ -1,6 +1,6 @@
 // The numbers that a ladder's owner may choose. All but `caution` are in points.
 import json { Json }
-import ./rating { Rating, Uncertainty }
+import ./rating { Rating, Strength, Uncertainty }
 
 pub data Settings is Json {
   // Where everyone starts. Absence never makes anyone more uncertain than this.
@@ -13,9 +13,13 @@ pub data Settings is Json {
   provisional_above: Uncertainty = 110.0,
   // The ranking goes by strength less this many uncertainties.
   caution: Caution = 2.0,
+  // Results take nobody's strength below this.
+  lowest_strength: Strength? = none,
 }
   where min_uncertainty <= provisional_above, "nobody could stop being provisional",
-    provisional_above < newcomer.uncertainty, "a newcomer has to be provisional"
+    provisional_above < newcomer.uncertainty, "a newcomer has to be provisional",
+    lowest_strength is not some(lowest) or lowest <= newcomer.strength,
+    "a newcomer can't be below the lowest strength"
 
 // The upper limit only keeps a cautious strength finite.
 pub type Caution = F64 where 0.0 <= it <= 1e6, "must be from 0 to 1,000,000"

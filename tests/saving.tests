@@ -37,3 +37,20 @@ test "a saved ladder with a bad number is refused" {
   )
   expect json.decode<Ladder<Text>>(saved.replace(good, bad)) fails json.Error { .. }
 }
+
+// The same ladder, saved with this as its lowest strength.
+fn saved_with_lowest(lowest: Str) -> Text {
+  saved.replace(`"caution":2`, `"caution":2,"lowest_strength":` + lowest)
+}
+
+test "a lowest strength is saved with the ladder, and may be as high as a newcomer's" {
+  lowest = each(-200.5, 0.0, 1200.0, 1500.0)
+  ladder = json.decode<Ladder<Text>>(saved_with_lowest("{lowest}"))
+  expect ladder.settings == Settings { drift: 35.0, lowest_strength: lowest }
+  expect json.encode(ladder) == saved_with_lowest("{lowest}")
+}
+
+test "a saved lowest strength that's above a newcomer's, or isn't finite, is refused" {
+  lowest = each("1501", "1500.001", `"NaN"`, `"Infinity"`, `"-Infinity"`, "-1e999")
+  expect json.decode<Ladder<Text>>(saved_with_lowest(lowest)) fails json.Error { .. }
+}
