@@ -1,6 +1,7 @@
 // Keeps a rating for each contestant, and updates them a period or a survey at a time.
 import json { Json }
 import ./judge { Meeting, Share, judged }
+import ./lowest { held_up }
 import ./period { Period, Tally }
 import ./rating { Rating, Uncertainty }
 import ./settings { Settings }
@@ -201,7 +202,9 @@ fn Ladder.rating_after(self, contestant: Id, opponents: Map<Id, Tally>) -> Ratin
   if own.is_fixed() { return own }
 
   meetings = opponents.map((opponent, tally) => Meeting { opponent: @rating(opponent), tally })
-  judged(own, meetings, @settings.min_uncertainty, reach(own.uncertainty, meetings, @settings))
+  after =
+    judged(own, meetings, @settings.min_uncertainty, reach(own.uncertainty, meetings, @settings))
+  held_up(after, own, opponents, @settings.lowest_strength)
 }
 
 // Nobody is held back in a period with this many games or fewer.

@@ -1,6 +1,7 @@
 // Compares the ladder with a plain model, under settings other than the defaults. The model works
 // from a list of results, and shares only `judged` with the code, which judge.tests checks.
 import ./period { Outcome }
+import ./rating { Strength }
 
 type Player = ann | bo | cy | di
 type Game = (Player, Outcome, Player)
@@ -62,6 +63,18 @@ fn Model.reach(self, player: Player, games: [Game]) -> F64 {
   1.0 / (1.0 + terms.sorted_by(it => it).sum() / F64(opponents.size))
 }
 
+// The rule for the lowest strength, as NOTES.md states it. `self` has had the period's drift.
+fn Model.least_strength(self, player: Player, meetings: [Meeting]) -> Strength? {
+  lowest = try @settings.lowest_strength
+  own = @rating(player)
+  if own.strength >= lowest { return lowest }
+  if own.uncertainty == 0.0 or meetings.all(it => it.tally.losses == it.tally.games()) {
+    return own.strength
+  }
+
+  lowest
+}
+
 fn Model.rate(edit self, games: [Game]) {
   start = copy self
   for player in Player.all { @age(player, 1) }
@@ -69,8 +82,13 @@ fn Model.rate(edit self, games: [Game]) {
   for player in Player.all {
     meetings = start.meetings(player, games)
     if meetings.is_empty() { continue }
-    @ratings[player] =
+    var rating =
       judged(aged.rating(player), meetings, @settings.min_uncertainty, aged.reach(player, games))
+    if aged.least_strength(player, meetings) is some(least) {
+      rating.strength = max(rating.strength, least)
+    }
+
+    @ratings[player] = rating
   }
 }
 
@@ -104,6 +122,7 @@ test "the ladder agrees with a plain model" (
   start: Points,
   limits: (Spread, Spread, Spread),
   drift: Spread,
+  depth: Spread,
   steps: List<Step>,
 ) {
   settings = Settings {
@@ -111,6 +130,7 @@ test "the ladder agrees with a plain model" (
     provisional_above: F64(limits.0 + limits.1),
     min_uncertainty: F64(limits.0),
     drift: F64(drift),
+    lowest_strength: if each(false, true) { F64(start - depth) } else { none },
   }
 
   var ladder = Ladder<Player>.new(settings), model = Model { settings }

@@ -1,5 +1,6 @@
 // Tests the lowest strength, as a user of the package sees it.
-import ratings { Rating, Settings }
+import json
+import ratings { Ladder, Period, Rating, Settings }
 import sim
 import tasks
 
@@ -22,4 +23,118 @@ test "a lowest strength has to be finite, and no more than a newcomer's" {
   newcomer = each(1500.0, 0.0, -300.0)
   expect is_accepted(newcomer, newcomer) and is_accepted(-F64.max_value(), newcomer)
   expect not is_accepted(each(newcomer + 1.0, F64.nan(), F64.infinity(), -F64.infinity()), newcomer)
+}
+
+fn ladder_with(lowest: F64?, ratings: [(Text, Int, Int)]) -> Ladder<Text> {
+  var ladder = Ladder<Text>.new(Settings { lowest_strength: lowest })
+  for (id, strength, uncertainty) in ratings {
+    ladder.set_rating(id, Rating { strength: F64(strength), uncertainty: F64(uncertainty) })
+  }
+
+  ladder
+}
+
+// Two contestants, and between them the first one's wins, losses and draws.
+type Row = (Text, Int, Int, Int, Text)
+
+fn games(rows: [Row]) -> Period<Text> {
+  var results = Period<Text>.new()
+  for (a, wins, losses, draws, b) in rows {
+    for _ in 0..wins { results.add(a, :beat, b) }
+    for _ in 0..losses { results.add(a, :lost_to, b) }
+    for _ in 0..draws { results.add(a, :drew_with, b) }
+  }
+
+  results
+}
+
+fn is_about(rating: Rating, strength: F64, uncertainty: F64) -> Bool {
+  rating.strength.is_near(strength, 0.01) and rating.uncertainty.is_near(uncertainty, 0.01)
+}
+
+fn is_held_at(rating: Rating, strength: F64, uncertainty: F64) -> Bool {
+  rating.strength == strength and rating.uncertainty.is_near(uncertainty, 0.01)
+}
+
+fn after_a_bad_start(lowest: F64?) -> Ladder<Text> {
+  var ladder = ladder_with(lowest, [("R", 1500, 0)])
+  ladder.rate(games([("A", 0, 10, 0, "R"), ("B", 0, 1, 0, "R")]))
+  ladder
+}
+
+test "ten losses stop at the lowest strength, and one loss is rated as without it" {
+  (held, free) = (after_a_bad_start(1200.0), after_a_bad_start(none))
+  expect is_held_at(held.rating("A"), 1200.0, 187.508)
+  expect is_about(held.rating("B"), 1317.375, 262.409)
+  expect held.win_probability("A", "R").is_near(0.185, 0.001)
+  expect is_about(free.rating("A"), 1038.222, 187.508) and free.rating("B") == held.rating("B")
+}
+
+test "no debt is remembered, whether or not the ladder is saved in between" {
+  var ladder = after_a_bad_start(1200.0)
+  if each(false, true) { ladder = json.decode<Ladder<Text>>(json.encode(ladder)) }
+  ladder.rate(games([("A", 0, 3, 0, "R")]))
+  expect is_held_at(ladder.rating("A"), 1200.0, 162.836)
+  ladder.rate(games([("A", 1, 0, 0, "R")]))
+  expect is_about(ladder.rating("A"), 1315.187, 151.666)
+}
+
+test "those at the lowest strength are ranked by cautious strengths that are below it" {
+  var ladder = ladder_with(1200.0, [("B", 1220, 100), ("A", 1210, 60), ("C", 1250, 50)])
+  ladder.rate(games([("C", 3, 0, 0, "A"), ("C", 3, 0, 0, "B")]))
+  ranked = ladder.ranking().established
+  expect ranked.map(standing => standing.contestant) == ["C", "A", "B"]
+  expect is_about(ranked[0].rating, 1285.433, 50.931)
+  expect is_held_at(ranked[1].rating, 1200.0, 60.580)
+  expect is_held_at(ranked[2].rating, 1200.0, 92.099)
+  for at, cautious in [1183.571, 1078.840, 1015.802] {
+    expect ranked[at].cautious_strength.is_near(cautious, 0.01)
+  }
+}
+
+test "the lowest strength may be a newcomer's" {
+  var ladder = ladder_with(1500.0, [])
+  ladder.rate(games([("A", 1, 0, 0, "B")]))
+  expect is_about(ladder.rating("A"), 1663.845, 294.555)
+  expect is_held_at(ladder.rating("B"), 1500.0, 294.555)
+}
+
+test "a ladder that was saved before there was a lowest strength opens with none" {
+  var ladder = json.decode<Ladder<Text>>(
+    `{"settings":{"newcomer":{"strength":1500,"uncertainty":350},"drift":20,"min_uncertainty":30,"provisional_above":110,"caution":2},"ratings":{"R":{"strength":1500,"uncertainty":0}}}`
+  )
+  expect ladder.settings.lowest_strength is none
+  ladder.rate(games([("A", 0, 10, 0, "R")]))
+  expect is_about(ladder.rating("A"), 1038.222, 187.508)
+}
+
+test "a rating that's set below the lowest strength is kept through saving and absence" {
+  var ladder = ladder_with(1200.0, [("A", 800, 50)])
+  ladder = json.decode<Ladder<Text>>(json.encode(ladder))
+  expect ladder.rating("A") == Rating { strength: 800.0, uncertainty: 50.0 }
+  ladder.rate(games([("B", 1, 0, 0, "C")]))
+  ladder.skip(3)
+  expect ladder.rating("A").strength == 800.0
+}
+
+test "a fixed rating below the lowest strength stays there, and counts as it is" {
+  var held = ladder_with(1200.0, [("Bot", 800, 0)]), free = ladder_with(none, [("Bot", 800, 0)])
+  period = games([("A", 3, 0, 1, "Bot")])
+  held.rate(period)
+  free.rate(period)
+  expect held.rating("Bot") == Rating { strength: 800.0, uncertainty: 0.0 }
+  expect held.rating("A") == free.rating("A")
+}
+
+test "someone below the lowest strength who only loses neither rises nor falls" {
+  var ladder = ladder_with(1200.0, [("A", 800, 50), ("R", 900, 0)])
+  ladder.rate(games([("A", 0, each(1, 5, 100), 0, "R")]))
+  expect ladder.rating("A").strength == 800.0
+}
+
+test "a win or a draw lifts someone who was set below the lowest strength" {
+  (wins, losses, draws) = each((1, 0, 0), (0, 0, 1), (1, 4, 0), (100, 0, 0))
+  var ladder = ladder_with(1200.0, [("A", 800, 50), ("R", 900, 0)])
+  ladder.rate(games([("A", wins, losses, draws, "R")]))
+  expect ladder.rating("A").strength == 1200.0
 }
