@@ -57,6 +57,13 @@ pub fn judged(
 // With this variance, the old rating counts for nothing beside the results.
 const widest_variance = 1e20
 
+// The strength that the results alone show, which is infinite for someone who only won. For someone
+// who only lost, it's no more than their own.
+pub fn shown_strength(own: Rating, meetings: [Meeting]) -> F64 {
+  if meetings.all(meeting => meeting.tally.wins == meeting.tally.games()) { return F64.infinity() }
+  own.strength + likeliest_shift(evidence_of(meetings, own), widest_variance)
+}
+
 // Limits a shift to `reach` of the one that the results alone show.
 fn held_back(shift: F64, evidence: [Evidence], reach: Share) -> F64 {
   // Results pull back only from a shift that's past their own, which saves most second searches.

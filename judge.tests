@@ -222,6 +222,26 @@ test "a rating that's held back goes its share of the way to what plain bisectio
   expect found.uncertainty.is_near(variance.sqrt(), 1e-6)
 }
 
+test "at the strength that results alone show, they're no surprise on the whole" (
+  own: (Points, Doubt),
+  games: List<(Points, Doubt, u8, u8)>,
+) {
+  before = Rating { strength: F64(own.0), uncertainty: F64(own.1) }
+  meetings = games.map(((points, doubt, wins, losses)) => against(F64(points), F64(doubt), Tally {
+    wins,
+    losses,
+  }))
+
+  shown = shown_strength(before, meetings)
+  if meetings.all(meeting => meeting.tally.losses == 0) {
+    expect shown == F64.infinity()
+  } else if meetings.all(meeting => meeting.tally.wins == 0) {
+    expect shown <= before.strength
+  } else {
+    expect plain_sums(shown, meetings).0.is_near(0.0, 1e-9)
+  }
+}
+
 test "the strength of someone who only won is never held back" {
   before = Rating { strength: -1868.0, uncertainty: 13.0 }
   meetings = [against(4237.0, 0.0, Tally { wins: 20_655 })]

@@ -1,9 +1,9 @@
 // Keeps a rating for each contestant, and updates them a period or a survey at a time.
 import json { Json }
-import ./judge { Meeting, Share, judged }
+import ./judge { Meeting, Share, judged, shown_strength }
 import ./lowest { held_up }
 import ./period { Period, Tally }
-import ./rating { Rating, Uncertainty }
+import ./rating { Rating, Strength, Uncertainty }
 import ./settings { Settings }
 import ./survey { Disconnected, Estimate, estimates_from, is_fair_placing, placed }
 
@@ -204,11 +204,25 @@ fn Ladder.rating_after(self, contestant: Id, opponents: Map<Id, Tally>) -> Ratin
   meetings = opponents.map((opponent, tally) => Meeting { opponent: @rating(opponent), tally })
   after =
     judged(own, meetings, @settings.min_uncertainty, reach(own.uncertainty, meetings, @settings))
-  held_up(after, own, opponents, @settings.lowest_strength)
+  held_up(after, own, opponents, lowest_in_period(own, meetings, @settings))
+}
+
+// A busy period never throws a rating past what its results show, so it may lift someone who was
+// set below the lowest strength only part of the way there.
+fn lowest_in_period(own: Rating, meetings: [Meeting], settings: Settings) -> Strength? {
+  lowest = try settings.lowest_strength
+  if own.strength >= lowest or not is_busy(own.uncertainty, meetings, settings) { return lowest }
+
+  min(lowest, max(own.strength, shown_strength(own, meetings)))
 }
 
 // Nobody is held back in a period with this many games or fewer.
 const light_games = 5
+
+fn is_busy(own: Uncertainty, meetings: [Meeting], settings: Settings) -> Bool {
+  meetings.sum(meeting => meeting.tally.games()) > light_games
+    and own < settings.newcomer.uncertainty
+}
 
 // Five games never tell as much as a rating with this uncertainty does. Counting no opponent as
 // more uncertain keeps a sixth game from undoing what five achieved.
@@ -223,9 +237,9 @@ fn reach(own: Uncertainty, meetings: [Meeting], settings: Settings) -> Share {
   claim if meetings.sum(meeting => meeting.tally.games()) <= 5 { result == 1.0 }
   claim if own >= settings.newcomer.uncertainty { result == 1.0 }
 
-  games = meetings.sum(meeting => meeting.tally.games())
-  if games <= light_games or own >= settings.newcomer.uncertainty { return 1.0 }
+  if not is_busy(own, meetings, settings) { return 1.0 }
 
+  games = meetings.sum(meeting => meeting.tally.games())
   var relative_variances = meetings.map(meeting => {
     theirs = after_absence(meeting.opponent, 1, settings).uncertainty
     ratio = min(theirs, min(own, most_uncertain_opponent)) / own

@@ -138,3 +138,23 @@ test "a win or a draw lifts someone who was set below the lowest strength" {
   ladder.rate(games([("A", wins, losses, draws, "R")]))
   expect ladder.rating("A").strength == 1200.0
 }
+
+// Against 900, a score of 1 in 11 shows 500, a half shows 900, and 10 in 11 shows 1300.
+test "a busy period lifts someone who was set below it no further than their results show" {
+  (wins, losses, strength) = each((10, 100, 800.0), (3, 3, 900.0), (50, 50, 900.0), (10, 1, 1200.0))
+  var ladder = ladder_with(1200.0, [("A", 800, 50), ("R", 900, 0)])
+  ladder.rate(games([("A", wins, losses, 0, "R")]))
+  expect ladder.rating("A").strength.is_near(strength, 1e-6)
+}
+
+test "a period isn't busy for someone as uncertain as a newcomer, so it lifts them all the way" {
+  var ladder = ladder_with(1200.0, [("A", 800, 350), ("R", 900, 0)])
+  ladder.rate(games([("A", 50, 50, 0, "R")]))
+  expect ladder.rating("A").strength == 1200.0
+}
+
+test "a busy period holds up anyone who began at or above it, whatever their results show" {
+  var ladder = ladder_with(1200.0, [("A", each(1200, 1201, 1500), 100), ("R", 900, 0)])
+  ladder.rate(games([("A", 50, 50, 0, "R")]))
+  expect ladder.rating("A").strength == 1200.0
+}
