@@ -300,7 +300,8 @@ fn Ladder.placed_ratings(
   var ratings = Map<Id, Rating>()
   for id, opponents in results.tallies {
     if @is_provisional(id) {
-      ratings[id] = placed(@rating(id), opponents, estimates[id], @settings.min_uncertainty)
+      after = placed(@rating(id), opponents, estimates[id], @settings.min_uncertainty)
+      ratings[id] = held_up(after, @rating(id), opponents, @settings.lowest_strength)
     }
   }
 

@@ -1,6 +1,6 @@
 // Tests the lowest strength, as a user of the package sees it.
 import json
-import ratings { Ladder, Period, Rating, Settings }
+import ratings { Ladder, Outcome, Period, Rating, Settings }
 import sim
 import tasks
 
@@ -157,4 +157,75 @@ test "a busy period holds up anyone who began at or above it, whatever their res
   var ladder = ladder_with(1200.0, [("A", each(1200, 1201, 1500), 100), ("R", 900, 0)])
   ladder.rate(games([("A", 50, 50, 0, "R")]))
   expect ladder.rating("A").strength == 1200.0
+}
+
+test "a survey places the weakest samples at the lowest strength, and the rest as without it" {
+  var held = ladder_with(1300.0, []), free = ladder_with(none, [])
+  votes = games(List.filled_by(9, at => ("{at + 1}", 120, 80, 0, "{at + 2}")))
+  expect held.survey(votes) == 0 and free.survey(votes) == 0
+  for sample in 1..=8 { expect held.rating("{sample}") == free.rating("{sample}") }
+  expect is_about(held.rating("1"), 1802.813, 30.0) and is_about(held.rating("8"), 1333.757, 30.0)
+  expect is_held_at(held.rating("9"), 1300.0, 30.0) and is_held_at(held.rating("10"), 1300.0, 30.0)
+  expect held.contestants().all(id => held.rating(id).uncertainty == 30.0)
+}
+
+test "of those who were set below it, a survey lifts only the placed who didn't lose every vote" {
+  before = ladder_with(1200.0, [
+    ("Yardstick", 900, 50),
+    ("Absent", 800, 200),
+    ("Loser", 800, 200),
+    ("Even", 800, 200),
+  ])
+  var ladder = copy before
+  expect ladder.survey(games([("Loser", 0, 9, 0, "Yardstick"), ("Even", 9, 9, 0, "Yardstick")]))
+    == 0
+  expect ["Yardstick", "Absent"].all(id => ladder.rating(id) == before.rating(id))
+  expect ladder.rating("Loser").strength == 800.0 and ladder.rating("Even").strength == 1200.0
+}
+
+type Player = ann | bo | cy | di
+type Points = Int where 0 <= it <= 3000
+type Lowest = Int where 1000 <= it <= 1500
+type Spread = Int where 0 <= it <= 400
+type Repeats = Int where 1 <= it <= 8
+
+test "a period or a survey differs from one with no lowest strength only in whom it holds up" (
+  limit: Lowest,
+  seeds: List<(Player, Points, Spread)>,
+  offered: List<(Player, Outcome, Player, Repeats)>,
+) {
+  lowest = F64(limit)
+  var held = Ladder<Player>.new(Settings { lowest_strength: lowest }), free = Ladder<Player>.new()
+  for (player, points, spread) in seeds {
+    rating = Rating { strength: F64(points), uncertainty: F64(spread) }
+    held.set_rating(player, rating)
+    free.set_rating(player, rating)
+  }
+
+  var results = Period<Player>.new()
+  for (a, outcome, b, repeats) in offered {
+    if a == b { continue }
+    for _ in 0..repeats { results.add(a, outcome, b) }
+  }
+
+  before = copy held
+  is_survey = each(false, true)
+  if is_survey {
+    expect (held.survey(results) catch _ { -1 }) == (free.survey(results) catch _ { -1 })
+  } else {
+    held.rate(results)
+    free.rate(results)
+  }
+
+  for player in Player.all {
+    (start, end, unheld) = (before.rating(player), held.rating(player), free.rating(player))
+    expect end.uncertainty == unheld.uncertainty
+    if unheld.strength >= lowest {
+      expect end.strength == unheld.strength
+    } else if start.strength >= lowest {
+      expect end.strength == lowest
+    } else {
+      expect max(start.strength, unheld.strength) <= end.strength <= lowest
+    }
+  }
 }
