@@ -1,7 +1,7 @@
 // Keeps a rating for each contestant, and updates them a period or a survey at a time.
 import json { Json }
 import ./judge { Meeting, Share, judged, shown_strength }
-import ./lowest { held_up }
+import ./lowest { held_up, respects_lowest }
 import ./period { Period, Tally }
 import ./rating { Rating, Strength, Uncertainty }
 import ./settings { Settings }
@@ -156,6 +156,9 @@ pub fn Ladder.rate(edit self, period: Period<Id>) {
   }
 
   claim every id: Id { stays_if_fixed(@rating(id), (old self).rating(id)) }
+  claim every id: Id {
+    respects_lowest(@rating(id), (old self).rating(id), @settings.lowest_strength)
+  }
 
   // Nothing changes until everyone has been judged.
   played = @ratings_after(period)
@@ -186,6 +189,10 @@ fn Ladder.ratings_after(self, period: Period<Id>) -> Map<Id, Rating> {
     is_fair_change(result[id], @rating(id), opponents, @settings)
   }
 
+  claim every id, rating in result {
+    respects_lowest(rating, @rating(id), @settings.lowest_strength)
+  }
+
   var played = Map<Id, Rating>()
   for contestant, opponents in period.tallies {
     played[contestant] = @rating_after(contestant, opponents)
@@ -196,6 +203,7 @@ fn Ladder.ratings_after(self, period: Period<Id>) -> Map<Id, Rating> {
 
 fn Ladder.rating_after(self, contestant: Id, opponents: Map<Id, Tally>) -> Rating {
   claim is_fair_change(result, @rating(contestant), opponents, @settings)
+  claim respects_lowest(result, @rating(contestant), @settings.lowest_strength)
 
   // Time passes for those who play too, but their opponents count as they began the period.
   own = after_absence(@rating(contestant), 1, @settings)
@@ -210,6 +218,13 @@ fn Ladder.rating_after(self, contestant: Id, opponents: Map<Id, Tally>) -> Ratin
 // A busy period never throws a rating past what its results show, so it may lift someone who was
 // set below the lowest strength only part of the way there.
 fn lowest_in_period(own: Rating, meetings: [Meeting], settings: Settings) -> Strength? {
+  // It's only ever less than the setting for someone who began below that.
+  claim if settings.lowest_strength is some(limit) {
+    result is some(least) and min(own.strength, limit) <= least <= limit
+  } else {
+    result is none
+  }
+
   lowest = try settings.lowest_strength
   if own.strength >= lowest or not is_busy(own.uncertainty, meetings, settings) { return lowest }
 
@@ -272,6 +287,10 @@ pub fn Ladder.survey(edit self, results: Period<Id>) -> Int fails Disconnected<I
   }
 
   claim every id: Id { stays_if_fixed(@rating(id), (old self).rating(id)) }
+  claim every id: Id {
+    respects_lowest(@rating(id), (old self).rating(id), @settings.lowest_strength)
+  }
+
   claim every id, opponents in results.tallies {
     is_fair_placing(@rating(id), (old self).rating(id), opponents, @settings.min_uncertainty)
   }
@@ -295,6 +314,10 @@ fn Ladder.placed_ratings(
     if @is_provisional(id) {
       is_fair_placing(result[id], @rating(id), opponents, @settings.min_uncertainty)
     }
+  }
+
+  claim every id, rating in result {
+    respects_lowest(rating, @rating(id), @settings.lowest_strength)
   }
 
   var ratings = Map<Id, Rating>()

@@ -9,6 +9,19 @@ pub fn held_up<Id: Key + Copy + Owned>(
   opponents: Map<Id, Tally>,
   lowest: Strength?,
 ) -> Rating {
+  claim result.uncertainty == after.uncertainty
+  claim respects_lowest(result, before, lowest)
+  claim if lowest is some(limit) and after.strength < limit {
+    spec only_lost = opponents.all((_, tally) => tally.has_only_losses())
+    if only_lost and before.strength < limit {
+      result.strength == max(after.strength, before.strength)
+    } else {
+      result.strength == limit
+    }
+  } else {
+    identical(result, after)
+  }
+
   var least = lowest else return after
 
   // Only losing never adds strength, even for someone who was set below the lowest.
@@ -17,4 +30,9 @@ pub fn held_up<Id: Key + Copy + Owned>(
   }
 
   if after.strength < least { Rating { ..after, strength: least } } else { after }
+}
+
+// Nobody falls below the lowest strength, and anyone who was set below it falls no further.
+pub spec fn respects_lowest(after: Rating, before: Rating, lowest: Strength?) -> Bool {
+  lowest is not some(limit) or after.strength >= limit or after.strength >= before.strength
 }
