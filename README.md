@@ -62,7 +62,7 @@ fn main() {
 
 **Who is placed.** Anyone who is established when the survey begins, fixed ratings included, is a *yardstick*, and counts at the strength that it holds. Everyone else in it is *placed*, starting from their rating or a newcomer's. Results between two yardsticks are left out. No time passes, so nobody drifts.
 
-**Strengths** are the ones that are likeliest together, to within 0.01, given all of the results and the starting ratings. A draw is half a win and half a loss, rematches count in full, and nobody is held back.
+**Strengths** are the ones that are likeliest together, to within 0.01, given all of the results and the starting ratings. A draw is half a win and half a loss, rematches count in full, and nobody is held back. Any `lowest_strength` applies afterward.
 
 **Uncertainties** never rise, and the floor applies. With no yardstick, one says how well a contestant is placed within that field. With yardsticks, it also covers how well the group is tied to them, so votes among newcomers can't make up for an uncertain yardstick, or for hardly any results against one. NOTES.md has the exact rule, which has two limits:
 - Where two parts of a group are joined by few results, or by a long chain, the uncertainties may be too small. Two pairs with 1,000 votes each are all ± 30, even if just one vote compares the pairs. So spread the comparisons around.
@@ -100,8 +100,19 @@ Pass any of these to `new`, as in `Ladder<Text>.new(Settings { drift: 0.0, min_u
 | `min_uncertainty` | 30 | Results take nobody below this, so that a regular's rating can still move. |
 | `provisional_above` | 110 | Anyone more uncertain is provisional. It has to be at least `min_uncertainty`, and below a newcomer's. |
 | `caution` | 2 | A cautious strength is the strength less this many uncertainties. |
+| `lowest_strength` | none | Results take nobody's strength below this. It has to be finite, and no more than a newcomer's. |
 
 Building settings or a rating that's out of range panics. Reading them from JSON fails with the reason instead.
+
+### A lowest strength
+With `Settings { lowest_strength: 1200.0 }`, a period or a survey is worked out as usual, and anyone who would come out below 1200 comes out at exactly 1200, with the uncertainty that they'd have had anyway. That's their real strength from then on. No debt is remembered, so their next win lifts them. A cautious strength may still be lower. The setting is saved with the ladder, and one that was saved without it opens with none.
+
+**Those who are held up by it look stronger than they are, so beating them earns too much.**
+
+`set_rating` takes a rating as given, even below the lowest strength. The next period or survey that rates that contestant lifts them to it, with three exceptions:
+- A fixed rating, a yardstick and anyone who is absent keep their strength.
+- So does anyone who only lost, since losing never adds strength.
+- A busy period lifts them no higher than its results alone show. NOTES.md has the exact rule.
 
 ## How it rates a period
 The model is that of Mark Glickman's Glicko system, and for a few games the answers are close to Glicko's too. Its formula can overshoot by thousands of points in a busy period, so this package solves for the most likely strength, discounts rematches against an uncertain opponent, and allows for the opponents' ratings moving too.
@@ -136,6 +147,8 @@ The proofs are for Text ids, for any settings and for calls that return, and the
 - A rating whose uncertainty is 0 is changed neither by results nor by absence.
 - A survey changes no rating but those of the newcomers and provisional contestants in it, and adds just those newcomers to the ladder. One that's refused changes nothing. Which surveys are refused is only tested.
 - A survey never raises an uncertainty, and never takes one below `min_uncertainty`.
+- No period or survey takes anyone from the lowest strength or above to below it, and anyone who was set below it falls no further.
+- The step that holds a rating up changes no uncertainty, and no strength that's at or above the lowest, and does nothing if there's none. It puts anyone else who began at or above the lowest strength at exactly that. That the setting changes nothing before that step is only tested.
 - Anyone who isn't on the ladder has the `newcomer` setting's rating, and is provisional.
 - Setting or removing one contestant's rating changes nobody else's.
 - A pairing's chance is worked out from those two contestants' ratings. The formula is only tested.
@@ -147,7 +160,8 @@ The prover can't follow `exp`, so no proof says how far results move a rating, o
 - How far strength and uncertainty move: against Glickman's example, a plain solver, and simulated leagues, with fixed and with wandering strengths, in which at least 90% of the true strengths are within two uncertainties.
 - That those who play get the drift first, and are never listed as surer than it and their games allow.
 - That the ladder judges each contestant against the right opponents' ratings: against a plain model, under generated settings.
-- That a rating never moves past what all of its results show, given the opponents' starting ratings.
+- That a rating never moves past what all of its results show, given the opponents' starting ratings, unless it's being lifted to the lowest strength.
+- That a period or a survey differs from one with no lowest strength only in whom it holds up, and how far those who were set below it are lifted.
 - That an upset against a well-known opponent moves a rating most, for one game and for uncertainties up to 350. NOTES.md says where that stops.
 - That busy periods settle at the true odds, for two rivals and for camps of many sizes, and that equally well-known camps up to ± 110 never pass the odds that they scored. The camps of 1,000 were measured by hand.
 - How far a busy period is held back, and that newcomers and those with five games or fewer aren't.
