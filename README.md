@@ -138,21 +138,30 @@ Two rivals' odds settle quickly unless they're lopsided: a true 99% reads as 88%
 A period takes memory for each pair that met, and `rate` visits everyone on the ladder. Simulating and rating a million games among 20,000 players takes about a second. Fifty million among a million players take about 100 seconds and 1 GB.
 
 ## What's proved
-The proofs are for Text ids, for any settings and for calls that return, and they include the rounding of floats.
-- A period counts each result once for each side, and its total wins equal its total losses.
-- A period's new rating is worked out from just the contestant's own results, the settings and the ratings held when the period began. That it's the right rating is only tested.
-- A contestant who only won never loses strength, and one who only lost never gains any, in a period or in a survey.
-- Playing never leaves anyone more uncertain than absence would have, and with no drift it never raises an uncertainty. It never takes one below `min_uncertainty`.
-- Absence never changes strength, and never lowers uncertainty. Unless the rating is fixed, it adds the drift until a newcomer's uncertainty is reached, and no further. The proof takes std's `hypot` as it is, so the amounts are tested too.
+The proofs are for Text ids and any settings, and they allow for the rounding of floats. They don't show that a call finishes without a panic. **They limit what results can do to a rating, but that it's the right rating is only tested.**
+
+**Results, in a period or a survey**
+- Each result is counted once for each side, so total wins equal total losses.
+- A contestant who only won never loses strength, and one who only lost never gains any.
+- Results never take an uncertainty below `min_uncertainty`.
+- Results never take anyone below the lowest strength, and anyone who was set below it falls no further. That they stop at exactly that strength, and that the setting changes nothing else, is only tested.
 - A rating whose uncertainty is 0 is changed neither by results nor by absence.
-- A survey changes no rating but those of the newcomers and provisional contestants in it, and adds just those newcomers to the ladder. One that's refused changes nothing. Which surveys are refused is only tested.
-- A survey never raises an uncertainty, and never takes one below `min_uncertainty`.
-- No period or survey takes anyone from the lowest strength or above to below it, and anyone who was set below it falls no further.
-- The step that holds a rating up changes no uncertainty, and no strength that's at or above the lowest, and does nothing if there's none. It puts anyone else who began at or above the lowest strength at exactly that. That the setting changes nothing before that step is only tested.
-- Anyone who isn't on the ladder has the `newcomer` setting's rating, and is provisional.
+
+**Periods and absence**
+- A contestant's new rating depends only on their own results, the settings and the ratings held when the period began.
+- Playing never leaves anyone more uncertain than absence would have, and with no drift it never raises an uncertainty.
+- Absence never changes strength, and never lowers uncertainty. Unless the rating is fixed, it adds the drift, and stops at a newcomer's uncertainty. The arithmetic that adds the drift is only tested.
+
+**Surveys**
+- A survey changes only the ratings of the newcomers and provisional contestants in it, and adds just those newcomers to the ladder.
+- A survey never raises an uncertainty.
+- A survey that's refused changes nothing. Which ones are refused is only tested.
+
+**The ladder and its ranking**
+- Anyone who isn't on the ladder has a newcomer's rating, and is provisional.
 - Setting or removing one contestant's rating changes nobody else's.
-- A pairing's chance is worked out from those two contestants' ratings. The formula is only tested.
-- The ranking lists everyone exactly once with their rating, and as provisional exactly when they're over the limit.
+- A pairing's chance depends only on those two contestants' ratings. The formula is only tested.
+- The ranking lists everyone exactly once with their rating, and as provisional exactly when their uncertainty is over `provisional_above`.
 - Each listed cautious strength is the strength less `caution` uncertainties, and each list has the highest first. The order of ties is only tested.
 
 ## What's only tested
@@ -161,7 +170,7 @@ The prover can't follow `exp`, so no proof says how far results move a rating, o
 - That those who play get the drift first, and are never listed as surer than it and their games allow.
 - That the ladder judges each contestant against the right opponents' ratings: against a plain model, under generated settings.
 - That a rating never moves past what all of its results show, given the opponents' starting ratings, unless it's being lifted to the lowest strength.
-- That a period or a survey differs from one with no lowest strength only in whom it holds up, and how far those who were set below it are lifted.
+- That a lowest strength holds contestants at exactly that strength and changes nothing else, and how far it lifts those who were set below it.
 - That an upset against a well-known opponent moves a rating most, for one game and for uncertainties up to 350. NOTES.md says where that stops.
 - That busy periods settle at the true odds, for two rivals and for camps of many sizes, and that equally well-known camps up to ± 110 never pass the odds that they scored. The camps of 1,000 were measured by hand.
 - How far a busy period is held back, and that newcomers and those with five games or fewer aren't.
