@@ -79,3 +79,37 @@ test "the uncertainties of 200 entries are honest, at the newcomers' level or 30
     expect entries.count(id => not ladder.is_provisional(id)) >= 180
   }
 }
+
+type Members = Int where 1 <= it <= 60
+type Points = Int where 700 <= it <= 2300
+type Votes = Int where 1 <= it <= 100
+
+// Equals who start from one strength. One of them has these results against the yardstick.
+data Batch { members: Members, start: Points, wins: Votes, losses: Votes }
+
+test "every batch's uncertainties cover the level that its votes against the yardstick show" (
+  strength: Points,
+  batches: [Batch; 3],
+) {
+  var ladder = ladder_with_yardstick(F64(strength)), votes = Period<Int>.new()
+  for nth, batch in batches {
+    first = 100 * nth
+    add_votes(edit votes, first, batch.wins, batch.losses, yardstick)
+    for id in first..first + batch.members {
+      ladder.set_rating(id, Rating { strength: F64(batch.start), uncertainty: 350.0 })
+      if id != first { add_votes(edit votes, id, 50, 50, first) }
+    }
+  }
+
+  expect ladder.survey(votes) == 0
+  for nth, batch in batches {
+    level = F64(strength) + 400.0 * (F64(batch.wins) / F64(batch.losses)).log10()
+    is_about_right =
+      (level - F64(batch.start)).abs() <= 60.0 and min(batch.wins, batch.losses) >= 15
+    for id in 100 * nth..100 * nth + batch.members {
+      // A survey never raises an uncertainty, so the most that it can do is leave one as it was.
+      expect covers(ladder.rating(id), level) or ladder.rating(id).uncertainty == 350.0
+      if is_about_right { expect not ladder.is_provisional(id) }
+    }
+  }
+}
