@@ -24,11 +24,12 @@
 - Results that end at the lowest strength all move a rating equally, however surprising they were. Being lifted to it doesn't count toward a busy period's share.
 - **A busy period moves a rating by at most the share u² / (u² + o²).** The strength goes at most that share of the way to the one that the period's results alone show, and the variance falls by at most that share. Here u is the contestant's uncertainty, and o² is the mean over their games of the square of the opponent's, which counts as no more than u and no more than 150. Both are those held when the period began, with its drift added. A period is busy for anyone who plays more than five games in it, unless u is a newcomer's or more. So the share is a half among equals at up to ± 150, is never less, and is 1 against fixed ratings.
 - The strength that results alone show is the likeliest one if the old rating is ignored. It's infinite for someone who only won or only lost, so their strength is never held back.
-- **A survey leaves each contestant whom it places with the uncertainty 1 / √(1/u² + 1/v),** where u is the one that they started with, and v = (1 + P·T) / (P + Y). The floor then applies as in a period.
+- **A survey leaves each contestant whom it places with the uncertainty √(1 / (1/u² + 1/v) + D²), or u if that's less,** where u is the one that they started with, and v = (1 + P·T) / (P + Y). The floor then applies as in a period.
   - A game's *information* is q²·p·(1 − p), where q is ln(10) / 400 and p is the chance of a win at the strengths after the survey. Games against one yardstick, whose information adds up to i, count together as 1 / (y² + 1/i), where y is the yardstick's uncertainty.
   - P is the information of the contestant's games against others who are placed, and Y is the sum of what their games against each yardstick count as.
   - T is the variance of their cluster's tie to the yardsticks. A *cluster* is those who are joined by a chain of results that passes through no yardstick. 1/T is the Y that the cluster would have if it were one contestant. With no yardstick, T is 0.
   - So v is 1/P with no yardstick, is 1/Y for someone who only met yardsticks, and is never less than T. Nobody else's starting uncertainty counts, so a crowd of newcomers can't vouch for itself.
+  - D is how far their cluster is held from its level: the points that all of its members would have to move together, from their strengths after the survey, for its expected score against yardsticks to be the one that it got. That's before any lowest strength applies. D is 0 with no yardstick, and infinite if the cluster won every vote against yardsticks or lost every one, which leaves the uncertainty at u.
 - Wins and losses are counted in the period only. The ladder keeps no lifetime record.
 - Beyond the limits of rule 6, wins against unknown opponents can move a rating further. A newcomer who beats five opponents rated 1600 reaches 1939 if they're ± 30, and 1965 if they're ± 350. One win can do the same to a contestant whose own uncertainty is over 400.
 - Strength isn't conserved. In a game between an uncertain contestant and a well-known one, the first moves further.

@@ -4,7 +4,9 @@
 // only be as sure of its level as its own results against yardsticks make it.
 import graph { Components, Graph }
 import math { exact_sum }
-import ./field { Entrant, Link }
+import ./field { Entrant, Leads, Link }
+import ./judge { shown_shift }
+import ./period { Tally }
 
 // Clusters and their members are in the field's order. Each yardstick is a cluster by itself.
 pub fn clusters_of(field: [Entrant]) -> Components {
@@ -54,6 +56,22 @@ fn ties_to_yardsticks(field: [Entrant], clusters: Components, links: [List<Link>
   }
 
   terms.map(each => exact_sum(each))
+}
+
+// How far the starting ratings hold each cluster from the level that its results against yardsticks
+// show. This is D in NOTES.md. With no such results, nothing shows the level to be wrong.
+pub fn level_errors(field: [Entrant], clusters: Components, leads: Leads) -> List<F64> {
+  var results = List.filled(clusters.count, List<(F64, Tally)>())
+  for at, entrant in field {
+    if entrant.is_yardstick { continue }
+    for nth, pairing in entrant.pairings {
+      if field[pairing.opponent].is_yardstick {
+        results[clusters.labels[at]].push((leads[at][nth], pairing.tally))
+      }
+    }
+  }
+
+  results.map(each => if each.is_empty() { 0.0 } else { shown_shift(each).abs() })
 }
 
 // All the games against a yardstick share the error in its rating, so however many there are, they

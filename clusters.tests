@@ -1,5 +1,4 @@
 import ./field { Pairing }
-import ./period { Tally }
 import ./rating { Rating }
 
 // Each entrant is a yardstick with the given uncertainty, or else a newcomer.

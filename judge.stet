@@ -6,16 +6,16 @@
 // - Glicko counts rematches as independent. We discount them (see `rematch_weight`).
 // - Glicko takes the opponents to stand still. We may stop short, as they move too (see `reach`).
 import ./period { Tally }
-import ./rating { Rating, Uncertainty, log_odds_slope, probability }
+import ./rating { Rating, Uncertainty, log_odds_per_point, log_odds_slope, probability }
 
 // All of a contestant's results against one opponent, and the rating that the opponent began with.
 pub data Meeting { opponent: Rating, tally: Tally }
 
 pub type Share = F64 where 0.0 <= it <= 1.0
 
-// A meeting with what the search needs to know of it: how much a point of lead adds to the log
-// odds, and what each of its games counts for.
-type Weighed { opponent: Rating, tally: Tally, slope: F64, weight: F64 }
+// A meeting with what the search needs to know of it: the contestant's lead, how much a point of
+// that adds to the log odds, and what each of its games counts for.
+type Weighed { lead: F64, tally: Tally, slope: F64, weight: F64 }
   claim @slope >= 0.0 and 0.0 <= @weight <= 1.0
 
 // A meeting in the form that the search needs. `won` and `lost` are weighted counts of games, and a
@@ -64,6 +64,20 @@ pub fn shown_strength(own: Rating, meetings: [Meeting]) -> F64 {
   own.strength + likeliest_shift(evidence_of(meetings, own), widest_variance)
 }
 
+// How many points every lead would have to gain for these results to be no surprise on the whole.
+// The leads are taken as exact. It's infinite if the results are all wins or all losses.
+pub fn shown_shift(results: [(F64, Tally)]) -> F64 {
+  require not results.is_empty()
+
+  if results.all(((_, tally)) => tally.wins == tally.games()) { return F64.infinity() }
+  if results.all(((_, tally)) => tally.losses == tally.games()) { return -F64.infinity() }
+
+  var pool =
+    results.map(((lead, tally)) => Weighed { lead, tally, slope: log_odds_per_point, weight: 1.0 })
+  pool.sort_by(it => (it.lead, it.tally.games()))
+  likeliest_shift(pooled_evidence(pool), widest_variance)
+}
+
 // Limits a shift to `reach` of the one that the results alone show.
 fn held_back(shift: F64, evidence: [Evidence], reach: Share) -> F64 {
   // Results pull back only from a shift that's past their own, which saves most second searches.
@@ -85,16 +99,16 @@ fn evidence_of(meetings: [Meeting], own: Rating) -> List<Evidence> {
     result.all(item => item.won == 0.0)
   }
 
-  var ordered = meetings.map(weighed)
-  ordered.sort_by(it => (it.slope, it.weight, it.opponent.strength, it.tally.games()))
-  ordered.chunks_by(it => (it.slope, it.weight)).flat_map(pool => pooled_evidence(pool, own))
+  var ordered = meetings.map(meeting => weighed(meeting, own))
+  ordered.sort_by(it => (it.slope, it.weight, -it.lead, it.tally.games()))
+  ordered.chunks_by(it => (it.slope, it.weight)).flat_map(pool => pooled_evidence(pool))
 }
 
-fn weighed(meeting: Meeting) -> Weighed {
+fn weighed(meeting: Meeting, own: Rating) -> Weighed {
   Meeting { opponent, tally } = meeting
   slope = log_odds_slope(opponent.uncertainty)
   Weighed {
-    opponent,
+    lead: own.strength - opponent.strength,
     tally,
     slope,
     weight: rematch_weight(tally.games(), slope * opponent.uncertainty),
@@ -103,7 +117,7 @@ fn weighed(meeting: Meeting) -> Weighed {
 
 // Gives each meeting the pool's average score. That fits any strength just as the real results do,
 // since the pull depends only on the total score, and not on whom it was scored against.
-fn pooled_evidence(pool: [Weighed], own: Rating) -> List<Evidence> {
+fn pooled_evidence(pool: [Weighed]) -> List<Evidence> {
   claim if pool.all(it => it.tally.has_only_wins()) { result.all(item => item.lost == 0.0) }
   claim if pool.all(it => it.tally.has_only_losses()) { result.all(item => item.won == 0.0) }
 
@@ -112,7 +126,7 @@ fn pooled_evidence(pool: [Weighed], own: Rating) -> List<Evidence> {
   halves_lost = pool.sum(it => i128(2 * it.tally.losses + it.tally.draws))
   (share_won, share_lost) = (share(halves_won, halves_lost), share(halves_lost, halves_won))
   pool.map(it => Evidence {
-    lead: own.strength - it.opponent.strength,
+    lead: it.lead,
     slope: it.slope,
     won: it.weight * F64(it.tally.games()) * share_won,
     lost: it.weight * F64(it.tally.games()) * share_lost,

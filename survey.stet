@@ -1,6 +1,6 @@
 // Works out what a survey's results say of those in it, and the ratings that follow.
 import graph { Components }
-import ./clusters { clusters_of, information_on }
+import ./clusters { clusters_of, information_on, level_errors }
 import ./field { Entrant, Pairing, links_at, shifted, starting_leads }
 import ./likeliest { likeliest_shifts }
 import ./period { Period, Tally }
@@ -21,8 +21,9 @@ pub Disconnected<Id: Owned> is Shown {
   }
 }
 
-// How far a contestant's strength moves, and what the survey tells of it, as one over a variance.
-pub data Estimate { shift: F64, information: F64 }
+// How far a contestant's strength moves, what the survey tells of it, as one over a variance, and
+// how far their cluster is left from the level that its results against yardsticks show.
+pub data Estimate { shift: F64, information: F64, level_error: F64 }
 
 // Gives an estimate for everyone in the survey. `ratings` are those of the whole ladder.
 pub fn estimates_from<Id: Key + Copy + Owned>(
@@ -42,12 +43,17 @@ pub fn estimates_from<Id: Key + Copy + Owned>(
   }
 
   shifts = likeliest_shifts(field)
-  links = links_at(field, shifted(field, starting_leads(field), shifts))
-  information = information_on(field, clusters, links)
+  leads = shifted(field, starting_leads(field), shifts)
+  information = information_on(field, clusters, links_at(field, leads))
+  errors = level_errors(field, clusters, leads)
 
   var estimates = Map<Id, Estimate>()
   for at, id in ids {
-    estimates[id] = Estimate { shift: shifts[at], information: information[at] }
+    estimates[id] = Estimate {
+      shift: shifts[at],
+      information: information[at],
+      level_error: errors[clusters.labels[at]],
+    }
   }
 
   estimates
@@ -97,7 +103,7 @@ pub fn placed<Id: Key + Copy + Owned>(
   narrowed = before.uncertainty / (1.0 + variance * estimate.information).sqrt()
   Rating {
     strength: before.strength + shift,
-    uncertainty: min(before.uncertainty, max(narrowed, floor)),
+    uncertainty: min(before.uncertainty, max(narrowed.hypot(estimate.level_error), floor)),
   }
 }
 

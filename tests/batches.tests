@@ -49,6 +49,27 @@ test "a batch whose level is right is established" {
   }
 }
 
+// This is what README.md advises.
+test "a strong batch is established at its level if it starts near there" {
+  var ladder = ladder_with_yardstick(1900.0)
+  for id in 0..200 {
+    ladder.set_rating(id, Rating { strength: 1850.0, uncertainty: 350.0 })
+  }
+
+  expect ladder.survey(even_votes(20)) == 0
+  for id in 0..200 {
+    expect covers(ladder.rating(id), 1900.0) and not ladder.is_provisional(id)
+  }
+}
+
+test "a batch that won or lost every vote against the yardstick is no surer than it began" {
+  (wins, losses) = each((100, 0), (0, 100))
+  var ladder = ladder_with_yardstick(1500.0), votes = even_votes(0)
+  add_votes(edit votes, 0, wins, losses, yardstick)
+  expect ladder.survey(votes) == 0
+  for id in 0..200 { expect ladder.rating(id).uncertainty == 350.0 }
+}
+
 test "a lone newcomer is established far from where they started" {
   var ladder = ladder_with_yardstick(1900.0), votes = Period<Int>.new()
   add_votes(edit votes, 0, 10, 10, yardstick)

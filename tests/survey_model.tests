@@ -97,6 +97,33 @@ fn Model.against_yardsticks(self, players: [Player]) -> F64 {
   })
 }
 
+// How far the cluster would have to move to score just what it did against the yardsticks.
+fn Model.level_error(self, cluster: [Player]) -> F64 {
+  results = cluster.flat_map(player => {
+    record_of(player, @games)
+      .filter(((opponent, _)) => not @is_placed(opponent))
+      .map(
+        ((opponent, score)) => (
+          @after.rating(player).strength - @after.rating(opponent).strength,
+          score,
+        )
+      )
+  })
+
+  if results.is_empty() { return 0.0 }
+  scored = results.sum(((_, score)) => score)
+  if scored == 0.0 or scored == F64(results.size) { return F64.infinity() }
+
+  var low = -1e5, high = 1e5
+  for _ in 0..45 {
+    middle = (low + high) / 2.0
+    expected = results.sum(((lead, _)) => 1.0 / (1.0 + (-q * (lead + middle)).exp()))
+    if expected < scored { low = middle } else { high = middle }
+  }
+
+  low.abs()
+}
+
 fn Model.uncertainty(self, player: Player) -> F64 {
   among_placed = @games.filter(((a, _, b)) => @is_placed(a) and @is_placed(b))
   cluster = joined_to(player, among_placed).keys()
@@ -104,8 +131,8 @@ fn Model.uncertainty(self, player: Player) -> F64 {
   y = @against_yardsticks([player])
   t = if among_placed == @games { 0.0 } else { 1.0 / @against_yardsticks(cluster) }
   u = @before.rating(player).uncertainty
-  narrowed = 1.0 / (1.0 / (u * u) + (p + y) / (1.0 + p * t)).sqrt()
-  max(narrowed, @before.settings.min_uncertainty)
+  variance = 1.0 / (1.0 / (u * u) + (p + y) / (1.0 + p * t)) + @level_error(cluster).powi(2)
+  variance.sqrt().clamp(@before.settings.min_uncertainty, u)
 }
 
 test "a survey agrees with a plain model" (
