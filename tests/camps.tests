@@ -17,13 +17,15 @@ fn camps_period(solvers: Int, puzzles: Int, games_per_pair: Int) -> Period<Int> 
   period
 }
 
-// The first solver's chance against the last puzzle, in percent, after each of 12 such periods.
-fn chances_over(period: Period<Int>, edit ladder: Ladder<Int>) -> List<F64> {
+// The first solver's chance against the last puzzle, in percent, after each of 12 such periods. The
+// gaps of empty periods follow them in turn.
+fn chances_over(period: Period<Int>, edit ladder: Ladder<Int>, gaps: [Size] = [0]) -> List<F64> {
   last_puzzle = period.contestants().size - 1
   var chances = List<F64>()
-  for _ in 0..12 {
+  for contest in 0..12 {
     ladder.rate(period)
     chances.push(100.0 * ladder.win_probability(0, last_puzzle))
+    ladder.skip(gaps[contest % gaps.size])
   }
 
   chances
@@ -41,6 +43,29 @@ test "the stronger camp is never the underdog, and its chance is right from the 
     chances = chances_over(period, edit ladder)
     expect chances.all(chance => chance >= 50.0) and chances[3..].all(is_settled)
   }
+}
+
+test "camps that meet after long gaps have about the right chance from the fourth contest" {
+  set_time_limit(120s)
+  (solvers, puzzles, games_per_pair, drift, gap) = each(
+    (400, 400, 1, 20.0, 364),
+    (400, 400, 1, 20.0, 270),
+    (400, 400, 1, 20.0, 100),
+    (20, 20, 200, 20.0, 364),
+    (500, 20, 48, 20.0, 364),
+    (100, 100, 4, 35.0, 100),
+  )
+  var ladder = Ladder<Int>.new(Settings { drift })
+  chances = chances_over(camps_period(solvers, puzzles, games_per_pair), edit ladder, [gap])
+  expect chances.all(chance => chance >= 50.0)
+    and chances[3..].all(chance => 72.0 <= chance <= 78.0)
+}
+
+test "camps don't swing when one period's drift is as large as a newcomer's uncertainty" {
+  var ladder = Ladder<Int>.new(Settings { drift: 350.0 })
+  chances = chances_over(camps_period(20, 20, 200), edit ladder)
+  expect chances.all(chance => chance >= 50.0)
+    and chances[3..].all(chance => 70.0 <= chance <= 80.0)
 }
 
 test "a busy contestant reaches their true odds against a bot, and doesn't pass them" {
