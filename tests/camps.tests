@@ -111,6 +111,27 @@ test "camps of any sizes settle at their true odds" (
   expect chances.all(chance => chance >= 50.0) and chances[3..].all(is_settled)
 }
 
+type Gap = Int where 0 <= it <= 400
+type AnyDrift = Int where 0 <= it <= 400
+type Quarter = Int where 2 <= it <= 8
+type PairGames = Int where 1 <= it <= 8
+
+// Sizes that are multiples of four give everyone a score of exactly 75%.
+test "camps settle near their true odds, whatever time passes between their contests" (
+  quarters: (Quarter, Quarter),
+  games_per_pair: PairGames,
+  drift: AnyDrift,
+  gaps: [Gap; 2],
+) {
+  // Opponents count without the period's drift, so a huge one leaves the odds a little short.
+  (settings, most_error) = each((Settings {}, 3.0), (Settings { drift: F64(drift) }, 5.0))
+  var ladder = Ladder<Int>.new(settings)
+  period = camps_period(4 * quarters.0, 4 * quarters.1, games_per_pair)
+  chances = chances_over(period, edit ladder, [gaps[0], 0, gaps[1]])
+  expect chances.all(chance => chance >= 50.0)
+  expect chances[3..].all(chance => chance.is_near(75.0, most_error))
+}
+
 type Lead = Int where -800 <= it <= 800
 type Spread = Int where 1 <= it <= 110
 type Count = Int where 1 <= it <= 40
