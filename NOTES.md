@@ -1,6 +1,7 @@
 # Notes
 
 ## Open questions about the spec
+- Who counts as a newcomer in a busy period? The ladder keeps only a strength and an uncertainty, so it can't tell a rating that was set by hand from the same one after a long gap. It goes by the rating: someone set to 1800 ± 350 is held back in their first period, and someone who comes back at exactly 1500 ± 350 isn't.
 - Should the lowest strength lift everyone who was set by hand below it? The ticket says that anyone who would come out below it comes out at it, which for them can break rules 2, 3, 7, 8 and 9. Those rules are kept, as the first of the other rules says, so such a contestant can stay below it. A club that wants nobody there has to set no rating below it.
 
 ## Rules that must always hold
@@ -22,7 +23,9 @@
   - If they only lost, it stays as it is too, and neither rises nor falls further (rule 2).
   - If the period is busy for them, they're lifted no higher than the strength that their results alone show, and stay as they are if that's below their own (rule 7).
 - Results that end at the lowest strength all move a rating equally, however surprising they were. Being lifted to it doesn't count toward a busy period's share.
-- **A busy period moves a rating by at most the share u² / (u² + o²).** The strength goes at most that share of the way to the one that the period's results alone show, and the variance falls by at most that share. Here u is the contestant's uncertainty, and o² is the mean over their games of the square of the opponent's, which counts as no more than u and no more than 150. Both are those held when the period began, with its drift added. A period is busy for anyone who plays more than five games in it, unless u is a newcomer's or more. So the share is a half among equals at up to ± 150, is never less, and is 1 against fixed ratings.
+- **A busy period moves a rating by at most the share u² / (u² + o²).** The strength goes at most that share of the way to the one that the period's results alone show, and the variance falls by at most that share. Here u is the contestant's uncertainty, and o² is the mean over their games of the square of the opponent's, which counts as no more than u. Both are those held when the period began, with its drift added. So the share is a half among equals, however uncertain they are, is never less, and is 1 against fixed ratings.
+  - A period is busy for anyone who plays more than five games in it, unless they're new. That's anyone who began it with exactly a newcomer's rating, in both strength and uncertainty, or more uncertain than a newcomer.
+  - So that a sixth game doesn't undo five, someone who dropped fewer than five points in their n games, where a draw is half a point, may always rise as far as they would, unheld, if each game counted for 5/n. The same goes for falling, for someone who scored fewer than five. This only matters if they and an opponent are both over ± 150.
 - The strength that results alone show is the likeliest one if the old rating is ignored. It's infinite for someone who only won or only lost, so their strength is never held back.
 - **A survey leaves each contestant whom it places with the uncertainty √(1 / (1/u² + 1/v) + D²), or u if that's less,** where u is the one that they started with, and v = (1 + P·T) / (P + Y). The floor then applies as in a period.
   - A game's *information* is q²·p·(1 − p), where q is ln(10) / 400 and p is the chance of a win at the strengths after the survey. Games against one yardstick, whose information adds up to i, count together as 1 / (y² + 1/i), where y is the yardstick's uncertainty.

@@ -125,7 +125,9 @@ Results against unknown opponents say little, however many there are, so **submi
 
 **A larger drift can keep light players provisional.** With the default, one even game a period against a well-known opponent establishes a newcomer in 11 periods. With 35, two equals who meet once a period stay provisional for good. A saved ladder keeps the drift that it was saved with, which is 35 if it has an earlier version's default.
 
-**A busy period may move a rating only part of the way.** If two camps only play each other, as solvers and puzzles do, each is judged against the other's old ratings, so the odds would swing if both corrected the whole error. Someone with more than five games in a period therefore takes only their share. Among established equals, that's at most half the way to what their results show, and against fixed ratings there's no limit. Their uncertainty narrows less to match. NOTES.md has the exact rule.
+**A busy period may move a rating only part of the way.** If two camps only play each other, as solvers and puzzles do, each is judged against the other's old ratings, so the odds would swing if both corrected the whole error. Someone with more than five games in a period therefore takes only their share. Among equals, that's about half the way to what their results show, and against fixed ratings there's no limit. Their uncertainty narrows less to match. NOTES.md has the exact rule.
+
+**Anyone back from a long gap may be held back in a busy period, and may stay provisional.** Two camps that meet once a year on a daily ladder get about the right odds from their second contest, but come out of each later one at ± 247, however many games they play. **So use a survey for such a contest.** The gap has left them provisional, and a survey places them all at once. If anyone on the ladder is still established, it needs some results against them too.
 
 **The first period can still overshoot,** since newcomers are never held back: their own results can't tell a camp from a round robin. `is_provisional` may not warn of it, so don't rely on the odds between two new camps until the fourth period. If one camp is then much better known, the second period errs the other way, by less. This is what a true 75% reads as, for camps of newcomers under the default settings:
 
@@ -174,8 +176,8 @@ The prover can't follow `exp`, so no proof says how far results move a rating, o
 - That a rating never moves past what all of its results show, given the opponents' starting ratings, unless it's being lifted to the lowest strength.
 - That a lowest strength holds contestants at exactly that strength and changes nothing else, and how far it lifts those who were set below it.
 - That an upset against a well-known opponent moves a rating most, for one game and for uncertainties up to 350. NOTES.md says where that stops.
-- That busy periods settle at the true odds, for two rivals and for camps of many sizes, and that equally well-known camps up to ± 110 never pass the odds that they scored. The camps of 1,000 were measured by hand.
-- How far a busy period is held back, and that newcomers and those with five games or fewer aren't.
+- That busy periods settle at the true odds, for two rivals and for camps of many sizes, with or without gaps between their meetings, and that equally well-known camps up to ± 110 never pass the odds that they scored. The camps of 1,000 were measured by hand.
+- How far a busy period is held back, that newcomers and those with five games or fewer aren't, and that one more win among like opponents never costs strength.
 - That a survey's search ends, and finds the likeliest strengths: on worked cases, generated results, and a million votes in six shapes, which are timed too.
 - A survey's uncertainties, the groups that it's refused with and the count that's left out: against a plain model. Among 200 simulated photos, at least 90% of the true strengths are within two uncertainties, also when they and their yardsticks are 300 above the newcomers' level. Generated batches' uncertainties cover the level that their votes show, or else stay as they began.
 - That the order of a period's or a survey's results doesn't change any rating.

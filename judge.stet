@@ -13,6 +13,9 @@ pub data Meeting { opponent: Rating, tally: Tally }
 
 pub type Share = F64 where 0.0 <= it <= 1.0
 
+// Nobody is held back in a period with this many games or fewer.
+pub const light_games = 5
+
 // A meeting with what the search needs to know of it: the contestant's lead, how much a point of
 // that adds to the log odds, and what each of its games counts for.
 type Weighed { lead: F64, tally: Tally, slope: F64, weight: F64 }
@@ -24,8 +27,8 @@ type Evidence { lead: F64, slope: F64, won: F64, lost: F64 }
   claim @slope >= 0.0 and @won >= 0.0 and @lost >= 0.0
 
 // Results never take the uncertainty below `floor`, and leave one that's already below it alone.
-// The strength moves at most `reach` of the way to the one that the results alone show, and the
-// variance falls by at most that share, so that a rating that's held back doesn't look sure.
+// The strength moves at most `reach` of the way to the one that the results alone show (see
+// `held_back`), and the variance falls by at most that share, so that it doesn't look sure.
 pub fn judged(
   before: Rating,
   meetings: [Meeting],
@@ -49,7 +52,7 @@ pub fn judged(
   narrowed = before.uncertainty / (1.0 + variance * fit_at(shift, evidence).information).sqrt()
   least = max(floor, before.uncertainty * (1.0 - reach).sqrt())
   Rating {
-    strength: before.strength + held_back(shift, evidence, reach),
+    strength: before.strength + held_back(shift, meetings, evidence, variance, reach),
     uncertainty: min(before.uncertainty, max(narrowed, least)),
   }
 }
@@ -79,11 +82,30 @@ pub fn shown_shift(results: [(F64, Tally)]) -> F64 {
 }
 
 // Limits a shift to `reach` of the one that the results alone show.
-fn held_back(shift: F64, evidence: [Evidence], reach: Share) -> F64 {
+fn held_back(
+  shift: F64,
+  meetings: [Meeting],
+  evidence: [Evidence],
+  variance: F64,
+  reach: Share,
+) -> F64 {
+  require variance >= 0.0
+
   // Results pull back only from a shift that's past their own, which saves most second searches.
   if reach == 1.0 or shift * fit_at(shift / reach, evidence).pull >= 0.0 { return shift }
 
-  limit = reach * likeliest_shift(evidence, widest_variance)
+  var limit = reach * likeliest_shift(evidence, widest_variance)
+
+  // A light period isn't held back, so adding wins to one mustn't cut its gain short, nor adding
+  // losses its fall. The limit is then at least what five games with these average results give.
+  games = meetings.sum(meeting => meeting.tally.games())
+  net_wins = meetings.sum(meeting => meeting.tally.wins - meeting.tally.losses)
+  halves_against = if shift > 0.0 { games - net_wins } else { games + net_wins }
+  if halves_against < 2 * light_games {
+    light = likeliest_shift(evidence, variance * F64(light_games) / F64(games))
+    if light.abs() > limit.abs() { limit = light }
+  }
+
   if limit.abs() < shift.abs() { limit } else { shift }
 }
 

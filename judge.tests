@@ -213,7 +213,17 @@ test "a rating that's held back goes its share of the way to what plain bisectio
 
   reach = F64(percent) / 100.0
   free = plain_judged(before, meetings)
-  (wanted, allowed) = (free.strength - before.strength, reach * (low - before.strength))
+  wanted = free.strength - before.strength
+  var allowed = reach * (low - before.strength)
+
+  // Counting each game for less is the same as counting the old rating for more.
+  (won, lost) = (games.sum(game => Int(game.2)), games.sum(game => Int(game.3)))
+  if won + lost > 0 and (wanted > 0.0 and lost < 5 or wanted < 0.0 and won < 5) {
+    firmer = Rating { ..before, uncertainty: before.uncertainty * (5.0 / F64(won + lost)).sqrt() }
+    from_five = plain_judged(firmer, meetings).strength - before.strength
+    if from_five.abs() > allowed.abs() { allowed = from_five }
+  }
+
   shift = if wanted.abs() <= allowed.abs() { wanted } else { allowed }
   variance = max(free.uncertainty.powi(2), (1.0 - reach) * before.uncertainty.powi(2))
 

@@ -1,6 +1,6 @@
 // Keeps a rating for each contestant, and updates them a period or a survey at a time.
 import json { Json }
-import ./judge { Meeting, Share, judged, shown_strength }
+import ./judge { Meeting, Share, judged, light_games, shown_strength }
 import ./lowest { held_up, respects_lowest }
 import ./period { Period, Tally }
 import ./rating { Rating, Strength, Uncertainty }
@@ -206,12 +206,12 @@ fn Ladder.rating_after(self, contestant: Id, opponents: Map<Id, Tally>) -> Ratin
   claim respects_lowest(result, @rating(contestant), @settings.lowest_strength)
 
   // Time passes for those who play too, but their opponents count as they began the period.
-  own = after_absence(@rating(contestant), 1, @settings)
+  start = @rating(contestant)
+  own = after_absence(start, 1, @settings)
   if own.is_fixed() { return own }
 
   meetings = opponents.map((opponent, tally) => Meeting { opponent: @rating(opponent), tally })
-  after =
-    judged(own, meetings, @settings.min_uncertainty, reach(own.uncertainty, meetings, @settings))
+  after = judged(own, meetings, @settings.min_uncertainty, reach(start, meetings, @settings))
   held_up(after, own, opponents, lowest_in_period(own, meetings, @settings))
 }
 
@@ -231,33 +231,30 @@ fn lowest_in_period(own: Rating, meetings: [Meeting], settings: Settings) -> Str
   min(lowest, max(own.strength, shown_strength(own, meetings)))
 }
 
-// Nobody is held back in a period with this many games or fewer.
-const light_games = 5
-
 fn is_busy(own: Uncertainty, meetings: [Meeting], settings: Settings) -> Bool {
   meetings.sum(meeting => meeting.tally.games()) > light_games
     and own < settings.newcomer.uncertainty
 }
 
-// Five games never tell as much as a rating with this uncertainty does. Counting no opponent as
-// more uncertain keeps a sixth game from undoing what five achieved.
-const most_uncertain_opponent = 150.0
-
 // How far a period may move a contestant toward what its results show. The opponents are moving to
 // close the same gap, so if everyone went all the way, two camps would swing past each other. Each
 // side takes its share by variance, after the drift. That's never under a half, since an opponent
 // who is less well known may have too few games to take up the rest.
-fn reach(own: Uncertainty, meetings: [Meeting], settings: Settings) -> Share {
-  require own > 0.0
+fn reach(start: Rating, meetings: [Meeting], settings: Settings) -> Share {
+  require start.uncertainty > 0.0
   claim if meetings.sum(meeting => meeting.tally.games()) <= 5 { result == 1.0 }
-  claim if own >= settings.newcomer.uncertainty { result == 1.0 }
+  claim if start == settings.newcomer or start.uncertainty > settings.newcomer.uncertainty {
+    result == 1.0
+  }
 
-  if not is_busy(own, meetings, settings) { return 1.0 }
-
+  // A long absence leaves a newcomer's uncertainty too, so that alone doesn't make someone new.
+  is_new = start == settings.newcomer or start.uncertainty > settings.newcomer.uncertainty
   games = meetings.sum(meeting => meeting.tally.games())
+  if is_new or games <= light_games { return 1.0 }
+
+  own = after_absence(start, 1, settings).uncertainty
   var relative_variances = meetings.map(meeting => {
-    theirs = after_absence(meeting.opponent, 1, settings).uncertainty
-    ratio = min(theirs, min(own, most_uncertain_opponent)) / own
+    ratio = min(after_absence(meeting.opponent, 1, settings).uncertainty, own) / own
     F64(meeting.tally.games()) * ratio * ratio
   })
 

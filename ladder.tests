@@ -48,16 +48,17 @@ fn Model.meetings(self, player: Player, games: [Game]) -> List<Meeting> {
 }
 
 // The rule for busy periods, as NOTES.md states it. `self` has had the period's drift.
-fn Model.reach(self, player: Player, games: [Game]) -> F64 {
+fn Model.reach(self, player: Player, start: Rating, games: [Game]) -> F64 {
   own = @rating(player).uncertainty
   opponents =
     games.filter_map(((a, _, b)) => if a == player { b } else if b == player { a } else { none })
-  if opponents.size <= 5 or own == 0.0 or own >= @settings.newcomer.uncertainty { return 1.0 }
+  if opponents.size <= 5 or own == 0.0 { return 1.0 }
+  if start == @settings.newcomer or own > @settings.newcomer.uncertainty { return 1.0 }
 
   // The arithmetic is in the ladder's order, so that the ratings can be compared exactly.
   var terms = List<F64>()
   for other in Player.all {
-    ratio = @rating(other).uncertainty.clamp(0.0, min(own, 150.0)) / own
+    ratio = @rating(other).uncertainty.clamp(0.0, own) / own
     terms.push(F64(opponents.count(it => it == other)) * ratio * ratio)
   }
 
@@ -85,8 +86,8 @@ fn Model.rate(edit self, games: [Game]) {
   for player in Player.all {
     meetings = start.meetings(player, games)
     if meetings.is_empty() { continue }
-    var rating =
-      judged(aged.rating(player), meetings, @settings.min_uncertainty, aged.reach(player, games))
+    reach = aged.reach(player, start.rating(player), games)
+    var rating = judged(aged.rating(player), meetings, @settings.min_uncertainty, reach)
     if aged.least_strength(player, meetings) is some(least) {
       rating.strength = max(rating.strength, least)
     }

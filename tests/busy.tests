@@ -4,9 +4,16 @@ import ratings { Ladder, Period, Rating, Settings }
 type Spread = Int where 1 <= it <= 400
 
 // Rates contestant 0 after one game against each of some opponents, who all began at 1500.
-fn after_games(own: F64, theirs: F64, wins: Int, losses: Int, settings: Settings) -> Rating {
+fn after_games(
+  own: F64,
+  theirs: F64,
+  wins: Int,
+  losses: Int,
+  settings: Settings,
+  start: F64 = 1500.0,
+) -> Rating {
   var ladder = Ladder<Int>.new(settings), period = Period<Int>.new()
-  ladder.set_rating(0, Rating { strength: 1500.0, uncertainty: own })
+  ladder.set_rating(0, Rating { strength: start, uncertainty: own })
   for opponent in 1..=wins + losses {
     ladder.set_rating(opponent, Rating { strength: 1500.0, uncertainty: theirs })
     period.add(0, if opponent <= wins { :beat } else { :lost_to }, opponent)
@@ -24,7 +31,7 @@ test "a busy period moves and narrows a rating by its share of the two sides' va
     (30.0, 30.0, 0.5, 191.7),
     (90.0, 30.0, 0.9, 191.7),
     (30.0, 350.0, 0.5, 285.2),
-    (300.0, 350.0, 0.8, 285.2),
+    (300.0, 350.0, 0.5, 285.2),
   )
   after = after_games(own, theirs, 3000, 1000, still)
   expect after.strength.is_near(1500.0 + share * shown, 0.1)
@@ -54,8 +61,37 @@ test "a sixth game never undoes what five achieved" (own: Spread, theirs: Spread
     expect six.strength > five.strength
   }
 
-  odd = after_games(F64(own), F64(theirs), 3, 2, Settings {})
-  expect after_games(F64(own), F64(theirs), 3, 3, Settings {}).uncertainty <= odd.uncertainty
+  odd = after_games(F64(own), F64(theirs), 3, 2, Settings {}).uncertainty
+  even = after_games(F64(own), F64(theirs), 3, 3, Settings {}).uncertainty
+
+  // If both sides are very uncertain, five games can narrow a rating by more than its share.
+  halved = F64(own).hypot(20.0) / F64(2).sqrt()
+  expect even <= if min(own, theirs) <= 150 { odd } else { max(odd, halved + 1e-9) }
+}
+
+type Start = Int where 500 <= it <= 2500
+
+test "one more win never costs strength, and one more loss never adds any" (
+  own: Spread,
+  theirs: Spread,
+  start: Start,
+) {
+  strengths = List.filled_by(10, wins => List.filled_by(10, losses => {
+    after_games(F64(own), F64(theirs), wins, losses, Settings {}, F64(start)).strength
+  }))
+
+  for more in 1..10 {
+    for other in 0..10 {
+      expect strengths[more][other] >= strengths[more - 1][other] - 1e-9
+      expect strengths[other][more] <= strengths[other][more - 1] + 1e-9
+    }
+  }
+}
+
+test "being as uncertain as a newcomer doesn't make someone new" {
+  (start, own, is_new) = each((1500.0, 350.0, true), (1600.0, 351.0, true), (1600.0, 350.0, false))
+  after = after_games(own, 350.0, 3000, 1000, Settings {}, start)
+  expect after.uncertainty.is_near(if is_new { 30.0 } else { 350.0 / F64(2).sqrt() }, 1e-9)
 }
 
 test "a better score in the same games always gives a higher strength" (

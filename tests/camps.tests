@@ -61,6 +61,18 @@ test "camps that meet after long gaps have about the right chance from the fourt
     and chances[3..].all(chance => 72.0 <= chance <= 78.0)
 }
 
+test "camps that meet once a year stay provisional, unless the contest is a survey" {
+  var ladder = Ladder<Int>.new()
+  period = camps_period(400, 400, 1)
+  ladder.rate(period)
+  ladder.skip(364)
+  var surveyed = copy ladder
+  ladder.rate(period)
+  expect ladder.ranking().established.is_empty() and ladder.rating(0).uncertainty.round() == 247.0
+  expect surveyed.survey(period) == 0 and surveyed.ranking().provisional.is_empty()
+  expect [ladder, surveyed].all(it => is_settled(100.0 * it.win_probability(0, 400)))
+}
+
 test "camps don't swing when one period's drift is as large as a newcomer's uncertainty" {
   var ladder = Ladder<Int>.new(Settings { drift: 350.0 })
   chances = chances_over(camps_period(20, 20, 200), edit ladder)

@@ -53,6 +53,21 @@ test "solvers who get eight of the same ten puzzles tie, whichever two they miss
   expect ranked(ladder).filter(name => solvers.has(name)) == solvers
 }
 
+test "a win and a loss tie with two draws, for those who are held back" {
+  var ladder = Ladder<Int>.new(), period = Period<Int>.new()
+  for id in 0..14 {
+    ladder.set_rating(id, Rating { strength: 1500.0, uncertainty: 340.0 })
+  }
+
+  for opponent in 2..14 {
+    period.add(0, if opponent < 10 { :beat } else { :lost_to }, opponent)
+    period.add(1, if opponent < 6 { :beat } else { :drew_with }, opponent)
+  }
+
+  ladder.rate(period)
+  expect ladder.rating(0) == ladder.rating(1)
+}
+
 type Points = Int where -1000 <= it <= 4000
 type Spread = Int where 0 <= it <= 600
 type Games = Int where 1 <= it <= 6
