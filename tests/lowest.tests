@@ -139,6 +139,26 @@ test "a win or a draw lifts someone who was set below the lowest strength" {
   expect ladder.rating("A").strength == 1200.0
 }
 
+test "a busy period lifts those who were set below it just as a light one does" {
+  var ladder = ladder_with(1200.0, [("R", 900, 0)])
+  for id in ["A", "B", "C", "D", "E", "F"] {
+    ladder.set_rating(id, Rating { strength: 800.0, uncertainty: 50.0 })
+  }
+
+  ladder.rate(games([
+    ("A", 2, 3, 0, "R"),
+    ("B", 3, 3, 0, "R"),
+    ("C", 0, 4, 1, "R"),
+    ("D", 5, 1, 0, "R"),
+    ("E", 0, 6, 0, "R"),
+  ]))
+  for (id, uncertainty) in [("A", 51.086), ("B", 50.540), ("C", 51.184), ("D", 50.433)] {
+    expect is_held_at(ladder.rating(id), 1200.0, uncertainty)
+  }
+
+  expect ["E", "F", "R"].map(id => ladder.rating(id).strength) == [800.0, 800.0, 900.0]
+}
+
 // Against 900, a score of 1 in 11 shows 500, a half shows 900, and 10 in 11 shows 1300.
 test "a busy period lifts someone who was set below it no further than their results show" {
   (wins, losses, strength) = each((10, 100, 800.0), (3, 3, 900.0), (50, 50, 900.0), (10, 1, 1200.0))
