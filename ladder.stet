@@ -1,7 +1,7 @@
 // Keeps a rating for each contestant, and updates them a period or a survey at a time.
 import json { Json }
 import ./judge { Meeting, Share, judged, light_games, shown_strength }
-import ./lowest { held_up, respects_lowest }
+import ./lowest { held_up, reaches_lowest, respects_lowest }
 import ./period { Period, Tally }
 import ./rating { Rating, Strength, Uncertainty }
 import ./settings { Settings }
@@ -160,6 +160,10 @@ pub fn Ladder.rate(edit self, period: Period<Id>) {
     respects_lowest(@rating(id), (old self).rating(id), @settings.lowest_strength)
   }
 
+  claim every id, opponents in period.tallies {
+    (old self).rating(id).is_fixed() or reaches_lowest(@rating(id), opponents, @settings.lowest_strength)
+  }
+
   // Nothing changes until everyone has been judged.
   played = @ratings_after(period)
 
@@ -193,6 +197,10 @@ fn Ladder.ratings_after(self, period: Period<Id>) -> Map<Id, Rating> {
     respects_lowest(rating, @rating(id), @settings.lowest_strength)
   }
 
+  claim every id, opponents in period.tallies {
+    @rating(id).is_fixed() or reaches_lowest(result[id], opponents, @settings.lowest_strength)
+  }
+
   var played = Map<Id, Rating>()
   for contestant, opponents in period.tallies {
     played[contestant] = @rating_after(contestant, opponents)
@@ -204,6 +212,7 @@ fn Ladder.ratings_after(self, period: Period<Id>) -> Map<Id, Rating> {
 fn Ladder.rating_after(self, contestant: Id, opponents: Map<Id, Tally>) -> Rating {
   claim is_fair_change(result, @rating(contestant), opponents, @settings)
   claim respects_lowest(result, @rating(contestant), @settings.lowest_strength)
+  claim @rating(contestant).is_fixed() or reaches_lowest(result, opponents, @settings.lowest_strength)
 
   // Time passes for those who play too, but their opponents count as they began the period.
   start = @rating(contestant)
@@ -292,6 +301,12 @@ pub fn Ladder.survey(edit self, results: Period<Id>) -> Int fails Disconnected<I
     is_fair_placing(@rating(id), (old self).rating(id), opponents, @settings.min_uncertainty)
   }
 
+  claim every id, opponents in results.tallies {
+    if succeeds and (old self).is_provisional(id) {
+      reaches_lowest(@rating(id), opponents, @settings.lowest_strength)
+    }
+  }
+
   estimates = estimates_from(results, @ratings, @settings)
   left_out = @results_between_yardsticks(results)
   put_all(edit @ratings, @placed_ratings(results, estimates))
@@ -310,6 +325,7 @@ fn Ladder.placed_ratings(
   claim every id, opponents in results.tallies {
     if @is_provisional(id) {
       is_fair_placing(result[id], @rating(id), opponents, @settings.min_uncertainty)
+        and reaches_lowest(result[id], opponents, @settings.lowest_strength)
     }
   }
 

@@ -36,3 +36,14 @@ pub fn held_up<Id: Key + Copy + Owned>(
 pub spec fn respects_lowest(after: Rating, before: Rating, lowest: Strength?) -> Bool {
   lowest is not some(limit) or after.strength >= limit or after.strength >= before.strength
 }
+
+// Wherever they began, anyone whom results rate ends at the lowest strength or above it, unless
+// they only lost.
+pub spec fn reaches_lowest<Id: Key + Copy + Owned>(
+  after: Rating,
+  opponents: Map<Id, Tally>,
+  lowest: Strength?,
+) -> Bool {
+  spec only_lost = opponents.all((_, tally) => tally.has_only_losses())
+  lowest is not some(limit) or after.strength >= limit or only_lost
+}

@@ -230,8 +230,11 @@ test "a period or a survey differs from one with no lowest strength only in whom
 
   before = copy held
   is_survey = each(false, true)
+  var is_refused = false
   if is_survey {
-    expect (held.survey(results) catch _ { -1 }) == (free.survey(results) catch _ { -1 })
+    left_out = held.survey(results) catch _ { -1 }
+    expect left_out == (free.survey(results) catch _ { -1 })
+    is_refused = left_out < 0
   } else {
     held.rate(results)
     free.rate(results)
@@ -240,12 +243,15 @@ test "a period or a survey differs from one with no lowest strength only in whom
   for player in Player.all {
     (start, end, unheld) = (before.rating(player), held.rating(player), free.rating(player))
     expect end.uncertainty == unheld.uncertainty
+    tally = results.tally(player)
+    is_rated = start.uncertainty > 0.0
+      and (not is_survey or not is_refused and before.is_provisional(player))
     if unheld.strength >= lowest {
       expect end.strength == unheld.strength
-    } else if start.strength >= lowest {
+    } else if start.strength >= lowest or is_rated and tally.wins + tally.draws > 0 {
       expect end.strength == lowest
     } else {
-      expect max(start.strength, unheld.strength) <= end.strength <= lowest
+      expect end.strength == start.strength
     }
   }
 }
