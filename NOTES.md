@@ -2,7 +2,6 @@
 
 ## Open questions about the spec
 - Who counts as a newcomer in a busy period? The ladder keeps only a strength and an uncertainty, so it can't tell a rating that was set by hand from the same one after a long gap. It goes by the rating: someone set to 1800 ± 350 is held back in their first period, and someone who comes back at exactly 1500 ± 350 isn't.
-- Should the lowest strength lift everyone who was set by hand below it? The ticket says that anyone who would come out below it comes out at it, which for them can break rules 2, 3, 7, 8 and 9. Those rules are kept, as the first of the other rules says, so such a contestant can stay below it. A club that wants nobody there has to set no rating below it.
 
 ## Rules that must always hold
 1. Every result in a period is judged against the ratings held when it began, so the order of the results doesn't affect any rating.
@@ -11,7 +10,7 @@
 4. Total wins equal total losses, and the two sides' chances in a pairing add up to one.
 5. Anyone too uncertain is listed as provisional, and everyone is listed exactly once.
 6. Surprising results against well-known opponents move a rating most. This is about one game, for uncertainties up to 350.
-7. A busy period never throws a rating far past what its results show, given the opponents' starting ratings.
+7. A busy period never throws a rating far past what its results show, given the opponents' starting ratings. This is about the rating before the lowest strength applies.
 8. A rating whose uncertainty is 0 changes only when it's set or removed.
 9. A survey changes only the ratings of those whom it places, and one that's refused changes nothing.
 10. The order of a survey's results changes no rating.
@@ -21,7 +20,6 @@
 - **Anyone whom a period or a survey would leave below the lowest strength comes out at exactly that strength,** with the uncertainty that they'd have had anyway. The exceptions are all for someone who began below it, which takes a rating that was set by hand:
   - If they're fixed, absent or a yardstick, their strength stays as it is (rules 8, 3 and 9).
   - If they only lost, it stays as it is too, and neither rises nor falls further (rule 2).
-  - If the period is busy for them, they're lifted no higher than the strength that their results alone show, and stay as they are if that's below their own (rule 7).
 - Results that end at the lowest strength all move a rating equally, however surprising they were. Being lifted to it doesn't count toward a busy period's share.
 - **A busy period moves a rating by at most the share u² / (u² + o²).** The strength goes at most that share of the way to the one that the period's results alone show, and the variance falls by at most that share. Here u is the contestant's uncertainty, and o² is the mean over their games of the square of the opponent's, which counts as no more than u. Both are those held when the period began, with its drift added. So the share is a half among equals, however uncertain they are, is never less, and is 1 against fixed ratings.
   - A period is busy for anyone who plays more than five games in it, unless they're new. That's anyone who began it with exactly a newcomer's rating, in both strength and uncertainty, or more uncertain than a newcomer.

@@ -111,10 +111,9 @@ With `Settings { lowest_strength: 1200.0 }`, a period or a survey is worked out 
 
 **Those who are held up by it look stronger than they are, so beating them earns too much.**
 
-`set_rating` takes a rating as given, even below the lowest strength. The next period or survey that rates that contestant lifts them to it, with three exceptions:
+`set_rating` takes a rating as given, even below the lowest strength. The next period or survey that rates that contestant lifts them to it, however busy it is, with two exceptions:
 - A fixed rating, a yardstick and anyone who is absent keep their strength.
 - So does anyone who only lost, since losing never adds strength.
-- A busy period lifts them no higher than its results alone show. NOTES.md has the exact rule.
 
 ## How it rates a period
 The model is that of Mark Glickman's Glicko system, and for a few games the answers are close to Glicko's too. Its formula can overshoot by thousands of points in a busy period, so this package solves for the most likely strength, discounts rematches against an uncertain opponent, and allows for the opponents' ratings moving too.
@@ -148,7 +147,7 @@ The proofs are for Text ids and any settings, and they allow for the rounding of
 - Each result is counted once for each side, so total wins equal total losses.
 - A contestant who only won never loses strength, and one who only lost never gains any.
 - Results never take an uncertainty below `min_uncertainty`.
-- Results never take anyone below the lowest strength, and anyone who was set below it falls no further. That they stop at exactly that strength, and that the setting changes nothing else, is only tested.
+- Results never take anyone below the lowest strength, and anyone who was set below it falls no further. They're lifted to at least that strength by a period that they play in or a survey that places them, unless they're fixed or only lost. That they stop at exactly that strength, and that the setting changes nothing else, is only tested.
 - A rating whose uncertainty is 0 is changed neither by results nor by absence.
 
 **Periods and absence**
@@ -174,7 +173,7 @@ The prover can't follow `exp`, so no proof says how far results move a rating, o
 - That those who play get the drift first, and are never listed as surer than it and their games allow.
 - That the ladder judges each contestant against the right opponents' ratings: against a plain model, under generated settings.
 - That a rating never moves past what all of its results show, given the opponents' starting ratings, unless it's being lifted to the lowest strength.
-- That a lowest strength holds contestants at exactly that strength and changes nothing else, and how far it lifts those who were set below it.
+- That a lowest strength holds contestants at exactly that strength and changes nothing else.
 - That an upset against a well-known opponent moves a rating most, for one game and for uncertainties up to 350. NOTES.md says where that stops.
 - That busy periods settle at the true odds, for two rivals and for camps of many sizes, with or without gaps between their meetings, and that equally well-known camps up to ± 110 never pass the odds that they scored. The camps of 1,000 were measured by hand.
 - How far a busy period is held back, that newcomers and those with five games or fewer aren't, and that one more win among like opponents never costs strength.

@@ -60,13 +60,6 @@ pub fn judged(
 // With this variance, the old rating counts for nothing beside the results.
 const widest_variance = 1e20
 
-// The strength that the results alone show, which is infinite for someone who only won. For someone
-// who only lost, it's no more than their own.
-pub fn shown_strength(own: Rating, meetings: [Meeting]) -> F64 {
-  if meetings.all(meeting => meeting.tally.wins == meeting.tally.games()) { return F64.infinity() }
-  own.strength + likeliest_shift(evidence_of(meetings, own), widest_variance)
-}
-
 // How many points every lead would have to gain for these results to be no surprise on the whole.
 // The leads are taken as exact. It's infinite if the results are all wins or all losses.
 pub fn shown_shift(results: [(F64, Tally)]) -> F64 {

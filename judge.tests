@@ -232,22 +232,18 @@ test "a rating that's held back goes its share of the way to what plain bisectio
   expect found.uncertainty.is_near(variance.sqrt(), 1e-6)
 }
 
-test "at the strength that results alone show, they're no surprise on the whole" (
-  own: (Points, Doubt),
-  games: List<(Points, Doubt, u8, u8)>,
+test "at the shift that results alone show, they're no surprise on the whole" (
+  games: List<(Points, u8, u8)>,
 ) {
-  before = Rating { strength: F64(own.0), uncertainty: F64(own.1) }
-  meetings = games.map(((points, doubt, wins, losses)) => against(F64(points), F64(doubt), Tally {
-    wins,
-    losses,
-  }))
-
-  shown = shown_strength(before, meetings)
-  if meetings.all(meeting => meeting.tally.losses == 0) {
+  if games.is_empty() { return }
+  results = games.map(((lead, wins, losses)) => (F64(lead), Tally { wins, losses }))
+  shown = shown_shift(results)
+  if results.all(((_, tally)) => tally.losses == 0) {
     expect shown == F64.infinity()
-  } else if meetings.all(meeting => meeting.tally.wins == 0) {
-    expect shown <= before.strength
+  } else if results.all(((_, tally)) => tally.wins == 0) {
+    expect shown == -F64.infinity()
   } else {
+    meetings = results.map(((lead, tally)) => against(-lead, 0.0, tally))
     expect plain_sums(shown, meetings).0.is_near(0.0, 1e-9)
   }
 }

@@ -1,9 +1,9 @@
 // Keeps a rating for each contestant, and updates them a period or a survey at a time.
 import json { Json }
-import ./judge { Meeting, Share, judged, light_games, shown_strength }
+import ./judge { Meeting, Share, judged, light_games }
 import ./lowest { held_up, reaches_lowest, respects_lowest }
 import ./period { Period, Tally }
-import ./rating { Rating, Strength, Uncertainty }
+import ./rating { Rating }
 import ./settings { Settings }
 import ./survey { Disconnected, Estimate, estimates_from, is_fair_placing, placed }
 
@@ -161,7 +161,8 @@ pub fn Ladder.rate(edit self, period: Period<Id>) {
   }
 
   claim every id, opponents in period.tallies {
-    (old self).rating(id).is_fixed() or reaches_lowest(@rating(id), opponents, @settings.lowest_strength)
+    (old self).rating(id).is_fixed()
+      or reaches_lowest(@rating(id), opponents, @settings.lowest_strength)
   }
 
   // Nothing changes until everyone has been judged.
@@ -212,7 +213,8 @@ fn Ladder.ratings_after(self, period: Period<Id>) -> Map<Id, Rating> {
 fn Ladder.rating_after(self, contestant: Id, opponents: Map<Id, Tally>) -> Rating {
   claim is_fair_change(result, @rating(contestant), opponents, @settings)
   claim respects_lowest(result, @rating(contestant), @settings.lowest_strength)
-  claim @rating(contestant).is_fixed() or reaches_lowest(result, opponents, @settings.lowest_strength)
+  claim @rating(contestant).is_fixed()
+    or reaches_lowest(result, opponents, @settings.lowest_strength)
 
   // Time passes for those who play too, but their opponents count as they began the period.
   start = @rating(contestant)
@@ -221,28 +223,7 @@ fn Ladder.rating_after(self, contestant: Id, opponents: Map<Id, Tally>) -> Ratin
 
   meetings = opponents.map((opponent, tally) => Meeting { opponent: @rating(opponent), tally })
   after = judged(own, meetings, @settings.min_uncertainty, reach(start, meetings, @settings))
-  held_up(after, own, opponents, lowest_in_period(own, meetings, @settings))
-}
-
-// A busy period never throws a rating past what its results show, so it may lift someone who was
-// set below the lowest strength only part of the way there.
-fn lowest_in_period(own: Rating, meetings: [Meeting], settings: Settings) -> Strength? {
-  // It's only ever less than the setting for someone who began below that.
-  claim if settings.lowest_strength is some(limit) {
-    result is some(least) and min(own.strength, limit) <= least <= limit
-  } else {
-    result is none
-  }
-
-  lowest = try settings.lowest_strength
-  if own.strength >= lowest or not is_busy(own.uncertainty, meetings, settings) { return lowest }
-
-  min(lowest, max(own.strength, shown_strength(own, meetings)))
-}
-
-fn is_busy(own: Uncertainty, meetings: [Meeting], settings: Settings) -> Bool {
-  meetings.sum(meeting => meeting.tally.games()) > light_games
-    and own < settings.newcomer.uncertainty
+  held_up(after, own, opponents, @settings.lowest_strength)
 }
 
 // How far a period may move a contestant toward what its results show. The opponents are moving to

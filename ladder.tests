@@ -1,6 +1,5 @@
 // Compares the ladder with a plain model, under settings other than the defaults. The model works
-// from a list of results, and shares only `judged` and `shown_strength` with the code, which
-// judge.tests checks.
+// from a list of results, and shares only `judged` with the code, which judge.tests checks.
 import ./period { Outcome }
 import ./rating { Strength }
 
@@ -74,9 +73,7 @@ fn Model.least_strength(self, player: Player, meetings: [Meeting]) -> Strength? 
     return own.strength
   }
 
-  is_light = meetings.sum(it => it.tally.games()) <= 5
-  if is_light or own.uncertainty >= @settings.newcomer.uncertainty { return lowest }
-  shown_strength(own, meetings).clamp(own.strength, lowest)
+  lowest
 }
 
 fn Model.rate(edit self, games: [Game]) {

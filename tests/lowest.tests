@@ -159,17 +159,11 @@ test "a busy period lifts those who were set below it just as a light one does" 
   expect ["E", "F", "R"].map(id => ladder.rating(id).strength) == [800.0, 800.0, 900.0]
 }
 
-// Against 900, a score of 1 in 11 shows 500, a half shows 900, and 10 in 11 shows 1300.
-test "a busy period lifts someone who was set below it no further than their results show" {
-  (wins, losses, strength) = each((10, 100, 800.0), (3, 3, 900.0), (50, 50, 900.0), (10, 1, 1200.0))
-  var ladder = ladder_with(1200.0, [("A", 800, 50), ("R", 900, 0)])
+test "a busy period lifts someone who was set below it all the way, whatever their results show" {
+  (uncertainty, wins, losses) =
+    each((50, 10, 100), (50, 3, 3), (50, 50, 50), (50, 10, 1), (350, 50, 50))
+  var ladder = ladder_with(1200.0, [("A", 800, uncertainty), ("R", 900, 0)])
   ladder.rate(games([("A", wins, losses, 0, "R")]))
-  expect ladder.rating("A").strength.is_near(strength, 1e-6)
-}
-
-test "a period isn't busy for someone as uncertain as a newcomer, so it lifts them all the way" {
-  var ladder = ladder_with(1200.0, [("A", 800, 350), ("R", 900, 0)])
-  ladder.rate(games([("A", 50, 50, 0, "R")]))
   expect ladder.rating("A").strength == 1200.0
 }
 
