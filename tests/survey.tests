@@ -177,6 +177,28 @@ test "a group needs a yardstick even if nobody in the survey is established" {
   expect refused_groups(ladder_with([("Z", 1500, 50)]), [("A", 1, 0, 0, "B")]) == [["A", "B"]]
 }
 
+// Twenty members, whom a break has left just provisional.
+fn after_a_break() -> Ladder<Text> {
+  var ladder = ladder_with(List.filled_by(20, at => ("member {at}", 1300 + 20 * at, 60)))
+  ladder.skip(22)
+  ladder
+}
+
+test "after a break, two strangers are refused, and the members can still be surveyed" {
+  var ladder = after_a_break()
+  expect ladder.contestants().all(id => ladder.rating(id).uncertainty.is_near(111.355, 0.01))
+  expect refused_groups(ladder, [("X", 120, 80, 0, "Y")]) == [["X", "Y"]]
+  expect ladder.survey(votes(List.filled_by(19, at => ("member {at}", 4, 6, 0, "member {at + 1}"))))
+    == 0
+}
+
+test "after a break, strangers are accepted if one of them met a member" {
+  var ladder = after_a_break()
+  expect ladder.survey(votes([("X", 120, 80, 0, "Y"), ("X", 10, 10, 0, "member 0")])) == 0
+  expect is_at(ladder, "X", 1354.303) and is_at(ladder, "Y", 1284.969)
+  expect is_at(ladder, "member 0", 1336.514)
+}
+
 test "a draw joins two groups, and so does a yardstick in each" {
   var joined = ladder_with([]), anchored = ladder_with([("B", 1500, 50), ("C", 1500, 50)])
   expect joined.survey(votes(two_groups + [("D", 0, 0, 1, "E")])) == 0
@@ -185,7 +207,7 @@ test "a draw joins two groups, and so does a yardstick in each" {
 }
 
 test "an empty survey is accepted, and changes nothing" {
-  before = each(ladder_with([]), ladder_with([("Z", 1500, 50), ("P", 1700, 200)]))
+  before = each(ladder_with([]), ladder_with([("Z", 1500, 50), ("P", 1700, 200)]), after_a_break())
   var ladder = copy before
   expect ladder.survey(votes([])) == 0
   expect json.encode(ladder) == json.encode(before)
