@@ -217,6 +217,24 @@ test "each survey keeps the rules, from any ratings and in any order" (
   }
 }
 
+test "nobody joins a ladder by a survey unless a chain of results ties them to someone on it" (
+  member: (Player, Spread),
+  others: List<(Player, Spread)>,
+  idle_periods: u8,
+  offered: List<(Game, u8)>,
+) {
+  var ladder = Ladder<Player>.new()
+  for (player, spread) in others + [member] {
+    ladder.set_rating(player, Rating { strength: 1500.0, uncertainty: F64(spread) })
+  }
+
+  ladder.skip(idle_periods)
+  (members, games) = (ladder.contestants(), games_of(offered))
+  results = period_of(games)
+  _ = ladder.survey(results) catch _ {}
+  for player in ladder.contestants() { expect members.any(it => joined_to(player, games).has(it)) }
+}
+
 type Rounds = Int where 1 <= it <= 3
 type Entries = Int where 2 <= it <= 12
 
