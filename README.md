@@ -70,7 +70,7 @@ fn main() {
 
 **To place a batch that's unusually strong or weak, start it near its level.** Many starting ratings of 1500 outweigh a few votes against yardsticks. If 200 newcomers are all level with a yardstick at 1900, and 40 votes show it, they come out at about 1554, and stay provisional. So before the survey, give each one your guess at the batch's level with a newcomer's uncertainty, as in `ladder.set_rating(entry, Rating { strength: 1850.0, uncertainty: 350.0 })`. If the batch still comes out provisional, set its ratings again from a better guess and submit the same votes, or collect more votes against yardsticks.
 
-**A survey has to hang together.** A *group* is all those who are joined by a chain of results. If anyone on the ladder is established, every group must hold a yardstick, and if nobody is, there must be only one group. Otherwise the survey fails with `Disconnected` and changes nothing. Its `groups` are those that hold no yardstick, and they and their members are in the order that they first appeared. Add a comparison for each, and submit the survey again. An empty survey is accepted. To catch just this failure among others, give it a name, as in `type Refusal = Disconnected<Text>` and `catch Refusal { groups } { … }`.
+**A survey has to hang together.** A *group* is all those who are joined by a chain of results. If anyone on the ladder is established, every group must hold a yardstick. If nobody is, there must be only one group, and unless the ladder is empty, it must hold someone who's already on it. Otherwise the survey fails with `Disconnected` and changes nothing. Its `groups` are those that hold no yardstick, and they and their members are in the order that they first appeared. Add a comparison for each, and submit the survey again. An empty survey is accepted. To catch just this failure among others, give it a name, as in `type Refusal = Disconnected<Text>` and `catch Refusal { groups } { … }`.
 
 A million votes among 20,000 photos take about 3 seconds and 400 MB, and the hardest pairings that were tried took under 10 seconds. Starting ratings that say almost nothing slow down long chains and unanimous votes: with newcomers at ± 10,000 those take up to about half a minute, and at ± 1,000,000 several minutes or more.
 

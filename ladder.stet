@@ -257,8 +257,9 @@ fn reach(start: Rating, meetings: [Meeting], settings: Settings) -> Share {
 // passes. Anyone who is established is a yardstick, and isn't changed. Returns how many results
 // were left out because they were between two yardsticks.
 //
-// Every group that's joined by results has to hold a yardstick, or be the only group if nobody on
-// the ladder is established. Otherwise the survey is refused, and the ladder stays as it was.
+// Every group that's joined by results has to hold a yardstick. If nobody is established, there has
+// to be just one group, which holds someone who's on the ladder unless that's empty. Otherwise the
+// survey is refused, and the ladder stays as it was.
 pub fn Ladder.survey(edit self, results: Period<Id>) -> Int fails Disconnected<Id> {
   claim identical(@settings, old @settings)
   claim if fails { identical(self, old self) }

@@ -36,9 +36,10 @@ pub fn estimates_from<Id: Key + Copy + Owned>(
   clusters = clusters_of(field)
   adrift = groups_without_yardstick(field, clusters)
 
-  // If nobody is established, one group can set the ladder's level.
+  // If nobody is established, one group can set the level, unless it has no tie to the ladder.
   is_anyone_established = ratings.any((_, rating) => not settings.is_provisional(rating))
-  if adrift.size > if is_anyone_established { 0 } else { 1 } {
+  are_all_strangers = not ratings.is_empty() and not ids.any(id => ratings.has(id))
+  if adrift.size > if is_anyone_established or are_all_strangers { 0 } else { 1 } {
     fail Disconnected<Id> { groups: adrift.map(group => group.map(at => ids[at])) }
   }
 

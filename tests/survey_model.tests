@@ -61,7 +61,8 @@ fn plain_refusal(ladder: Ladder<Player>, games: [Game]) -> List<List<Player>> {
   }
 
   if ladder.ranking().established.is_empty() {
-    return if groups.size > 1 { groups } else { [] }
+    is_tied = ladder.contestants().is_empty() or players.any(it => ladder.has(it))
+    return if groups.size > 1 or not is_tied { groups } else { [] }
   }
 
   groups.filter(group => group.all(it => ladder.is_provisional(it)))
