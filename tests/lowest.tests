@@ -1,6 +1,6 @@
 // Tests the lowest strength, as a user of the package sees it.
 import json
-import ratings { Ladder, Outcome, Period, Rating, Settings }
+import ratings { Ladder, Outcome, Period, Rating, Settings, Standing }
 import sim
 import tasks
 
@@ -79,15 +79,43 @@ test "no debt is remembered, whether or not the ladder is saved in between" {
   expect is_about(ladder.rating("A"), 1315.187, 151.666)
 }
 
-test "those at the lowest strength are ranked by cautious strengths that are below it" {
+fn names(standings: [Standing<Text>]) -> List<Text> {
+  standings.map(standing => standing.contestant)
+}
+
+test "losing every game at the lowest strength is no way up the ranking" {
+  starts: List<(Text, Int, Int)> = [
+    ("R", 1200, 0),
+    ("B", 1200, 100),
+    ("A", 1200, 100),
+    ("C", 1200, 100),
+  ]
+  var held = ladder_with(1200.0, starts), free = ladder_with(none, starts)
+  period = games([("A", 0, 20, 0, "R"), ("B", 1, 2, 0, "R"), ("C", 3, 2, 0, "R")])
+  held.rate(period)
+  free.rate(period)
+  ranked = held.ranking().established
+  expect names(ranked) == ["C", "R", "B", "A"]
+  expect is_about(ranked[0].rating, 1220.929, 85.304)
+  expect is_held_at(ranked[3].rating, 1200.0, 70.285)
+  expect ranked[0].cautious_strength.is_near(1050.322, 0.01)
+  expect ranked[3].cautious_strength.is_near(1059.429, 0.01)
+  expect names(free.ranking().established) == ["R", "C", "B", "A"]
+}
+
+test "among the provisional too, ten losses rank below one" {
+  expect names(after_a_bad_start(1200.0).ranking().provisional) == ["B", "A"]
+}
+
+test "those at the lowest strength tie, whatever their cautious strengths" {
   var ladder = ladder_with(1200.0, [("B", 1220, 100), ("A", 1210, 60), ("C", 1250, 50)])
   ladder.rate(games([("C", 3, 0, 0, "A"), ("C", 3, 0, 0, "B")]))
   ranked = ladder.ranking().established
-  expect ranked.map(standing => standing.contestant) == ["C", "A", "B"]
+  expect names(ranked) == ["C", "B", "A"]
   expect is_about(ranked[0].rating, 1285.433, 50.931)
-  expect is_held_at(ranked[1].rating, 1200.0, 60.580)
-  expect is_held_at(ranked[2].rating, 1200.0, 92.099)
-  for at, cautious in [1183.571, 1078.840, 1015.802] {
+  expect is_held_at(ranked[1].rating, 1200.0, 92.099)
+  expect is_held_at(ranked[2].rating, 1200.0, 60.580)
+  for at, cautious in [1183.571, 1015.802, 1078.840] {
     expect ranked[at].cautious_strength.is_near(cautious, 0.01)
   }
 }
@@ -157,6 +185,7 @@ test "a busy period lifts those who were set below it just as a light one does" 
   }
 
   expect ["E", "F", "R"].map(id => ladder.rating(id).strength) == [800.0, 800.0, 900.0]
+  expect names(ladder.ranking().established) == ["A", "B", "C", "D", "R", "E", "F"]
 }
 
 test "a busy period lifts someone who was set below it all the way, whatever their results show" {
