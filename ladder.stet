@@ -104,6 +104,11 @@ pub fn Ladder.ranking(self) -> Ranking<Id> {
   claim every standing in result.provisional { is_cautious(standing, @settings.caution) }
   claim is_best_first(result.established) and is_best_first(result.provisional)
 
+  // Losses cost nothing at the lowest strength, so they mustn't take anyone past those above it.
+  claim if @settings.lowest_strength is some(lowest) {
+    has_lowest_last(result.established, lowest) and has_lowest_last(result.provisional, lowest)
+  }
+
   var standings = @ratings.map((contestant, rating) => Standing {
     contestant,
     rating,
@@ -125,6 +130,14 @@ spec fn is_best_first<Id: Owned>(standings: [Standing<Id>]) -> Bool {
   every lower in 0..standings.size {
     every higher in 0..lower {
       standings[higher].cautious_strength >= standings[lower].cautious_strength
+    }
+  }
+}
+
+spec fn has_lowest_last<Id: Owned>(standings: [Standing<Id>], lowest: F64) -> Bool {
+  every lower in 0..standings.size {
+    every higher in 0..lower {
+      standings[higher].rating.strength > lowest or standings[lower].rating.strength <= lowest
     }
   }
 }
