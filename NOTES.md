@@ -15,6 +15,7 @@
 9. A survey changes only the ratings of those whom it places, and one that's refused changes nothing.
 10. The order of a survey's results changes no rating.
 11. A survey never raises an uncertainty.
+12. Nobody at or below the lowest strength is ahead of someone above it in the same list of the ranking.
 
 ## Other rules
 - **Anyone whom a period or a survey would leave below the lowest strength comes out at exactly that strength,** with the uncertainty that they'd have had anyway. The exceptions are all for someone who began below it, which takes a rating that was set by hand:

@@ -88,7 +88,7 @@ A million votes among 20,000 photos take about 3 seconds and 400 MB, and the har
 | `skip(n)` | Lets `n` periods pass in which nobody played. |
 | `rating(a)` | Returns a `strength` and an `uncertainty`. Anyone unknown has a newcomer's. |
 | `win_probability(a, b)` | Returns the chance that `a` beats `b`, where a draw counts as half a win. |
-| `ranking()` | Returns two lists, `established` and `provisional`, each with the highest cautious strength first. |
+| `ranking()` | Returns two lists, `established` and `provisional`, each with the highest cautious strength first, except that anyone at or below a `lowest_strength` comes last. |
 | `is_provisional(a)`, `has(a)`, `contestants()` | Say who is too uncertain to rank, and who is on the ladder. |
 | `set_rating(a, rating)`, `remove(a)` | Bring in a rating from elsewhere, or forget a contestant. A rating with an uncertainty of 0 is fixed, as for a bot or a reference sample. |
 
@@ -108,6 +108,8 @@ Building settings or a rating that's out of range panics. Reading them from JSON
 
 ### A lowest strength
 With `Settings { lowest_strength: 1200.0 }`, a period or a survey is worked out as usual, and anyone who would come out below 1200 comes out at exactly 1200, with the uncertainty that they'd have had anyway. That's their real strength from then on. No debt is remembered, so their next win lifts them. A cautious strength may still be lower. The setting is saved with the ladder, and one that was saved without it opens with none.
+
+In each of the ranking's two lists, anyone at or below the lowest strength comes after everyone above it, so losing there is no way up. They go by strength alone, highest first, and ties are in the order of `contestants()`.
 
 **Those who are held up by it look stronger than they are, so beating them earns too much.**
 
@@ -147,7 +149,7 @@ The proofs are for Text ids and any settings, and they allow for the rounding of
 - Each result is counted once for each side, so total wins equal total losses.
 - A contestant who only won never loses strength, and one who only lost never gains any.
 - Results never take an uncertainty below `min_uncertainty`.
-- Results never take anyone below the lowest strength, and anyone who was set below it falls no further. They're lifted to at least that strength by a period that they play in or a survey that places them, unless they're fixed or only lost. That they stop at exactly that strength, and that the setting changes nothing else, is only tested.
+- Results never take anyone below the lowest strength, and anyone who was set below it falls no further. They're lifted to at least that strength by a period that they play in or a survey that places them, unless they're fixed or only lost. That they stop at exactly that strength, and that the setting changes no other rating, is only tested.
 - A rating whose uncertainty is 0 is changed neither by results nor by absence.
 
 **Periods and absence**
@@ -165,7 +167,8 @@ The proofs are for Text ids and any settings, and they allow for the rounding of
 - Setting or removing one contestant's rating changes nobody else's.
 - A pairing's chance depends only on those two contestants' ratings. The formula is only tested.
 - The ranking lists everyone exactly once with their rating, and as provisional exactly when their uncertainty is over `provisional_above`.
-- Each listed cautious strength is the strength less `caution` uncertainties, and each list has the highest first. The order of ties is only tested.
+- Each listed cautious strength is the strength less `caution` uncertainties.
+- In each list, nobody at or below the lowest strength is ahead of someone above it. They go by strength, and everyone else by cautious strength, highest first. The order of ties is only tested.
 
 ## What's only tested
 The prover can't follow `exp`, so no proof says how far results move a rating, or even that they do.
@@ -173,7 +176,7 @@ The prover can't follow `exp`, so no proof says how far results move a rating, o
 - That those who play get the drift first, and are never listed as surer than it and their games allow.
 - That the ladder judges each contestant against the right opponents' ratings: against a plain model, under generated settings.
 - That a rating never moves past what all of its results show, given the opponents' starting ratings, unless it's being lifted to the lowest strength.
-- That a lowest strength holds contestants at exactly that strength and changes nothing else.
+- That a lowest strength holds contestants at exactly that strength and changes no other rating.
 - That an upset against a well-known opponent moves a rating most, for one game and for uncertainties up to 350. NOTES.md says where that stops.
 - That busy periods settle at the true odds, for two rivals and for camps of many sizes, with or without gaps between their meetings, and that equally well-known camps up to ± 110 never pass the odds that they scored. The camps of 1,000 were measured by hand.
 - How far a busy period is held back, that newcomers and those with five games or fewer aren't, and that one more win among like opponents never costs strength.

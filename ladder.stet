@@ -3,7 +3,7 @@ import json { Json }
 import ./judge { Meeting, Share, judged, light_games }
 import ./lowest { held_up, reaches_lowest, respects_lowest }
 import ./period { Period, Tally }
-import ./rating { Rating }
+import ./rating { Rating, Strength }
 import ./settings { Settings }
 import ./survey { Disconnected, Estimate, estimates_from, is_fair_placing, placed }
 
@@ -17,7 +17,8 @@ pub Ladder<Id: Key + Copy + Owned + Json> is Json
 
 pub data Standing<Id: Owned> { contestant: Id, rating: Rating, cautious_strength: F64 }
 
-// Each list has the highest cautious strength first, and ties in the order of `contestants`.
+// Each list has the highest cautious strength first, except that anyone at or below the lowest
+// strength comes last, by strength alone. Ties are in the order of `contestants`.
 pub data Ranking<Id: Owned> { established: List<Standing<Id>>, provisional: List<Standing<Id>> }
 
 pub fn Ladder.new(settings: Settings = Settings {}) -> Ladder<Id> {
@@ -102,7 +103,8 @@ pub fn Ladder.ranking(self) -> Ranking<Id> {
 
   claim every standing in result.established { is_cautious(standing, @settings.caution) }
   claim every standing in result.provisional { is_cautious(standing, @settings.caution) }
-  claim is_best_first(result.established) and is_best_first(result.provisional)
+  claim is_best_first(result.established, @settings.lowest_strength)
+  claim is_best_first(result.provisional, @settings.lowest_strength)
 
   // Losses cost nothing at the lowest strength, so they mustn't take anyone past those above it.
   claim if @settings.lowest_strength is some(lowest) {
@@ -115,10 +117,18 @@ pub fn Ladder.ranking(self) -> Ranking<Id> {
     cautious_strength: @settings.cautious_strength(rating),
   })
 
-  standings.sort_with((a, b) => a.cautious_strength > b.cautious_strength)
+  standings.sort_with((a, b) => is_ahead(a, b, @settings.lowest_strength))
   Ranking {
     established: standings.filter(standing => not @settings.is_provisional(standing.rating)),
     provisional: standings.filter(standing => @settings.is_provisional(standing.rating)),
+  }
+}
+
+fn is_ahead<Id: Owned>(a: Standing<Id>, b: Standing<Id>, lowest: Strength?) -> Bool {
+  if lowest is some(limit) and (a.rating.strength <= limit or b.rating.strength <= limit) {
+    a.rating.strength > b.rating.strength
+  } else {
+    a.cautious_strength > b.cautious_strength
   }
 }
 
@@ -126,10 +136,14 @@ spec fn is_cautious<Id: Owned>(standing: Standing<Id>, caution: F64) -> Bool {
   standing.cautious_strength == standing.rating.strength - caution * standing.rating.uncertainty
 }
 
-spec fn is_best_first<Id: Owned>(standings: [Standing<Id>]) -> Bool {
+spec fn is_best_first<Id: Owned>(standings: [Standing<Id>], lowest: Strength?) -> Bool {
   every lower in 0..standings.size {
     every higher in 0..lower {
-      standings[higher].cautious_strength >= standings[lower].cautious_strength
+      if lowest is some(limit) and standings[lower].rating.strength <= limit {
+        standings[higher].rating.strength >= standings[lower].rating.strength
+      } else {
+        standings[higher].cautious_strength >= standings[lower].cautious_strength
+      }
     }
   }
 }

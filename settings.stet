@@ -13,7 +13,7 @@ pub data Settings is Json {
   provisional_above: Uncertainty = 110.0,
   // The ranking goes by strength less this many uncertainties.
   caution: Caution = 2.0,
-  // Results take nobody's strength below this.
+  // Results take nobody's strength below this, and anyone at or below it is ranked last.
   lowest_strength: Strength? = none,
 }
   where min_uncertainty <= provisional_above, "nobody could stop being provisional",

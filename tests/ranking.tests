@@ -104,7 +104,33 @@ test "everyone is listed once, in order, and in the right list" (
     standing => standing.rating.uncertainty > settings.provisional_above
   )
   for list in [ranking.established, ranking.provisional] {
-    expect list.map(standing => -standing.cautious_strength).is_sorted()
+    lowest = settings.lowest_strength else -F64.infinity()
+    above = list.filter(standing => standing.rating.strength > lowest)
+    rest = list.filter(standing => standing.rating.strength <= lowest)
+    expect list == above + rest
+    expect above.map(standing => -standing.cautious_strength).is_sorted()
+    expect rest.map(standing => -standing.rating.strength).is_sorted()
+  }
+}
+
+type Step = Int where -2 <= it <= 2
+type Doubt = Int where 0 <= it <= 4
+
+test "around the lowest strength, both lists are in order and ties are as they joined" (
+  entries: List<(Step, Doubt)>,
+) {
+  var ladder = Ladder<Int>.new(Settings { lowest_strength: 1200.0 })
+  for id, (step, doubt) in entries {
+    ladder.set_rating(id, Rating { strength: F64(1200 + 100 * step), uncertainty: F64(50 * doubt) })
+  }
+
+  ranking = ladder.ranking()
+  for list in [ranking.established, ranking.provisional] {
+    ids = list.map(standing => standing.contestant)
+    expect ids == ids.sorted_by(id => {
+      (step, doubt) = entries[id]
+      if step > 0 { (0, doubt - step, id) } else { (1, -step, id) }
+    })
   }
 }
 
