@@ -1,7 +1,7 @@
 // Places 20,000 photos from a million votes, for pairings of several shapes. It checks the time,
-// and that the strengths are the likeliest ones.
+// that the strengths are the likeliest ones, and that a strong batch's uncertainties are honest.
 import random
-import ratings { Ladder, Period }
+import ratings { Ladder, Period, Rating }
 
 const photos = 20_000
 const votes = 1_000_000
@@ -52,7 +52,31 @@ fn most_error(ladder: Ladder<Text>, results: [(Int, Int)]) -> F64 {
   pulls.sum(pull => pull * pull).sqrt()
 }
 
+// The photos are 300 above a newcomer's level, and one vote in 50 is against a yardstick there.
+fn place_strong_batch() {
+  var rng = random.new(1), ladder = Ladder<Int>.new(), survey = Period<Int>.new()
+  truths = List.filled_by(photos, _ => 1800.0 + 200.0 * rng.normal()) + [1800.0]
+  ladder.set_rating(photos, Rating { strength: 1800.0, uncertainty: 0.0 })
+  for vote in 0..votes {
+    (a, other) = pair_for(:at_random, vote, edit rng)
+    b = if vote % 50 == 0 { photos } else { other }
+    survey.add(a, if rng.chance(chance(truths[a], truths[b])) { :beat } else { :lost_to }, b)
+  }
+
+  start = Clock.monotonic()
+  _ = ladder.survey(survey) catch _ { fail Unmet { what: "the survey" } }
+  took = Clock.monotonic() - start
+
+  covered = List
+    .filled_by(photos, photo => (ladder.rating(photo), truths[photo]))
+    .count(((rating, truth)) => (rating.strength - truth).abs() <= 2.0 * rating.uncertainty)
+  Console.print("a strong batch took {took}, and {covered} are within two uncertainties")
+  if took >= 30s { fail Unmet { what: "the time" } }
+  if covered < photos * 9 / 10 { fail Unmet { what: "the uncertainties" } }
+}
+
 fn main() {
+  place_strong_batch()
   for shape in Shape.all {
     results = simulated_votes(shape)
     start = Clock.monotonic()
