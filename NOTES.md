@@ -1,6 +1,7 @@
 # Notes
 
 ## Open questions about the spec
+- Should a survey also cover a batch that's held away from the one member who ties it to the yardsticks? The ticket asks for one simple rule, and D below measures only the votes against yardsticks, so such a batch can still be established at the wrong level, as README.md warns. Covering it would take a second search of the whole field.
 - Who counts as a newcomer in a busy period? The ladder keeps only a strength and an uncertainty, so it can't tell a rating that was set by hand from the same one after a long gap. It goes by the rating: someone set to 1800 ± 350 is held back in their first period, and someone who comes back at exactly 1500 ± 350 isn't.
 
 ## Rules that must always hold

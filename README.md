@@ -64,8 +64,9 @@ fn main() {
 
 **Strengths** are the ones that are likeliest together, to within 0.01, given all of the results and the starting ratings. A draw is half a win and half a loss, rematches count in full, and nobody is held back. Any `lowest_strength` applies afterward.
 
-**Uncertainties** never rise, and the floor applies. With no yardstick, one says how well a contestant is placed within that field. With yardsticks, it also covers how well the group is tied to them, so votes among newcomers can't make up for an uncertain yardstick, or for hardly any results against one. And it covers how far the starting ratings hold the group from the level that its votes against yardsticks show, up to the uncertainty that the contestant began with. NOTES.md has the exact rule, which has two limits:
+**Uncertainties** never rise, and the floor applies. With no yardstick, one says how well a contestant is placed within that field. With yardsticks, it also covers how well the group is tied to them, so votes among newcomers can't make up for an uncertain yardstick, or for hardly any results against one. And it covers how far the starting ratings hold the group from the level that its votes against yardsticks show, up to the uncertainty that the contestant began with. NOTES.md has the exact rule, which has three limits:
 - Where two parts of a group are joined by few results, or by a long chain, the uncertainties may be too small. Two pairs with 1,000 votes each are all ± 30, even if just one vote compares the pairs. So spread the comparisons around.
+- If a large batch meets the yardsticks through just one member, who has far more votes against them than within the batch, the rest may look too sure. With 2,000 votes against a yardstick at 1900 and 398 within a batch of 200 who are all at that level, the rest are 1748 ± 31. So spread the votes against yardsticks over many members.
 - A contestant who wins or loses every vote may stay provisional however many there are, since nothing says how far from the rest it is. A group that wins or loses every vote against yardsticks stays as uncertain as it began, so include a yardstick of about its level.
 
 **To place a batch that's unusually strong or weak, start it near its level.** Many starting ratings of 1500 outweigh a few votes against yardsticks. If 200 newcomers are all level with a yardstick at 1900, and 40 votes show it, they come out at about 1554, and stay provisional. So before the survey, give each one your guess at the batch's level with a newcomer's uncertainty, as in `ladder.set_rating(entry, Rating { strength: 1850.0, uncertainty: 350.0 })`. If the batch still comes out provisional, set its ratings again from a better guess and submit the same votes, or collect more votes against yardsticks.
@@ -168,7 +169,7 @@ The proofs are for Text ids and any settings, and they allow for the rounding of
 - A pairing's chance depends only on those two contestants' ratings. The formula is only tested.
 - The ranking lists everyone exactly once with their rating, and as provisional exactly when their uncertainty is over `provisional_above`.
 - Each listed cautious strength is the strength less `caution` uncertainties.
-- In each list, nobody at or below the lowest strength is ahead of someone above it. They go by strength, and everyone else by cautious strength, highest first. The order of ties is only tested.
+- In each list, nobody at or below the lowest strength is ahead of someone above it. Those above it go by cautious strength and the rest by strength, highest first. With no lowest strength, all go by cautious strength. The order of ties is only tested.
 
 ## What's only tested
 The prover can't follow `exp`, so no proof says how far results move a rating, or even that they do.

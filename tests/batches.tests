@@ -70,6 +70,14 @@ test "a batch that won or lost every vote against the yardstick is no surer than
   for id in 0..200 { expect ladder.rating(id).uncertainty == 350.0 }
 }
 
+// This is a limit that README.md gives.
+test "a batch whose many votes against the yardstick all go through one member can look too sure" {
+  var ladder = ladder_with_yardstick(1900.0), votes = even_votes(0)
+  add_votes(edit votes, 0, 1000, 1000, yardstick)
+  expect ladder.survey(votes) == 0
+  expect (ladder.rating(1).strength.round(), ladder.rating(1).uncertainty.round()) == (1748.0, 31.0)
+}
+
 test "a lone newcomer is established far from where they started" {
   var ladder = ladder_with_yardstick(1900.0), votes = Period<Int>.new()
   add_votes(edit votes, 0, 10, 10, yardstick)

@@ -242,7 +242,7 @@ test "the taste test in README.md gives the ranking that it shows" {
     == ["Cola 1610", "Lime 1540", "Root 1350"]
 }
 
-// These two are the limits that README.md gives.
+// These two are limits that README.md gives.
 test "a sample that wins every vote stays provisional, since nothing says how far ahead it is" {
   var ladder = ladder_with([])
   expect ladder.survey(votes([("A", 10_000, 0, 0, "B"), ("B", 500, 500, 0, "C")])) == 0
