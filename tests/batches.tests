@@ -85,6 +85,22 @@ test "a lone newcomer is established far from where they started" {
   expect ladder.rating(0).strength.is_near(1881.200, 0.01) and not ladder.is_provisional(0)
 }
 
+test "those who met only the yardstick aren't held with a batch in the same survey" {
+  var ladder = ladder_with_yardstick(1900.0), votes = even_votes(20)
+  add_votes(edit votes, 200, 10, 10, yardstick)
+  add_votes(edit votes, 201, 10, 0, yardstick)
+  expect ladder.survey(votes) == 0
+  for id in 0..200 {
+    expect ladder.rating(id).strength.is_near(if id < 20 { 1554.705 } else { 1553.390 }, 0.01)
+    expect ladder.rating(id).uncertainty == 350.0 and ladder.is_provisional(id)
+  }
+
+  (even, perfect) = (ladder.rating(200), ladder.rating(201))
+  expect even.strength.is_near(1881.200, 0.01) and even.uncertainty.is_near(75.949, 0.01)
+  expect not ladder.is_provisional(200)
+  expect perfect.strength.is_near(2265.720, 0.01) and perfect.uncertainty.is_near(157.645, 0.01)
+}
+
 test "the uncertainties of 200 entries are honest, at the newcomers' level or 300 above it" {
   level = each(1800.0, 1500.0)
   var rng = random.new(each(1..=5)), votes = Period<Int>.new(), ladder = Ladder<Int>.new()

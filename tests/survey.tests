@@ -30,6 +30,10 @@ fn is_at(ladder: Ladder<Text>, id: Text, strength: F64) -> Bool {
   ladder.rating(id).strength.is_near(strength, 0.01)
 }
 
+fn is_rated(ladder: Ladder<Text>, id: Text, strength: F64, uncertainty: F64) -> Bool {
+  is_at(ladder, id, strength) and ladder.rating(id).uncertainty.is_near(uncertainty, 0.01)
+}
+
 test "10,000 votes establish two colas" {
   var ladder = ladder_with([])
   expect ladder.survey(votes([("A", 6000, 4000, 0, "B")])) == 0
@@ -79,6 +83,66 @@ test "a newcomer is hardly better known than their yardstick" {
   expect ladder.survey(votes([("A", 500, 500, 0, "Y")])) == 0
   expect is_at(ladder, "A", 1899.606) and 95.0 <= ladder.rating("A").uncertainty <= 110.0
   expect ladder.rating("Y") == Rating { strength: 1900.0, uncertainty: 100.0 }
+}
+
+test "a perfect record against a yardstick counts as evidence, and is ranked first" {
+  var ladder = ladder_with([("R", 1500, 0)])
+  results = votes([
+    ("A", 10, 0, 0, "R"),
+    ("B", 9, 1, 0, "R"),
+    ("C", 7, 3, 0, "R"),
+    ("D", 4, 4, 0, "R"),
+    ("E", 0, 10, 0, "R"),
+  ])
+  expect ladder.survey(results) == 0
+  expect ladder.ranking().provisional.map(it => it.contestant) == ["A", "B", "C", "D", "E"]
+  expect is_rated(ladder, "A", 1961.778, 187.508)
+  expect is_rated(ladder, "B", 1809.749, 142.869)
+  expect is_rated(ladder, "C", 1631.971, 111.723)
+  expect is_rated(ladder, "D", 1500.0, 115.906)
+  expect is_rated(ladder, "E", 1038.222, 187.508)
+}
+
+test "a perfect record gives the best chance against the yardstick" {
+  var ladder = ladder_with([("R", 1500, 0)])
+  results = votes([("A", 100, 0, 0, "R"), ("B", 99, 1, 0, "R"), ("C", 98, 2, 0, "R")])
+  expect ladder.survey(results) == 0
+  for (id, chance) in [("A", 0.983), ("B", 0.975), ("C", 0.966)] {
+    expect ladder.win_probability(id, "R").is_near(chance, 0.001)
+  }
+
+  expect is_rated(ladder, "A", 2280.446, 150.021)
+  expect is_rated(ladder, "B", 2179.352, 117.895)
+  expect is_rated(ladder, "C", 2111.927, 99.767) and not ladder.is_provisional("C")
+}
+
+test "a late entry that beats each of five yardsticks is ranked first" {
+  var ladder = ladder_with(List.filled_by(5, at => ("{at}", 1400 + 100 * at, 50)))
+  rows: List<Row> = [("A", 5), ("B", 4), ("C", 3)].flat_map(((id, wins)) => {
+    List.filled_by(5, at => (id, Int(at < wins), Int(at >= wins), 0, "{at}"))
+  })
+
+  expect ladder.survey(votes(rows)) == 0
+  expect ladder.ranking().provisional.map(it => it.contestant) == ["A", "B", "C"]
+  expect is_rated(ladder, "A", 1966.935, 197.025)
+  expect is_rated(ladder, "B", 1787.204, 163.539)
+  expect is_rated(ladder, "C", 1647.209, 152.890)
+}
+
+test "votes against a yardstick establish provisional members, whatever their record" {
+  var ladder = ladder_with([("R", 1500, 0), ("A", 1600, 115), ("B", 1600, 115)])
+  expect ladder.survey(votes([("A", 10, 0, 0, "R"), ("B", 9, 1, 0, "R")])) == 0
+  expect ladder.ranking().provisional.is_empty()
+  expect is_rated(ladder, "A", 1747.578, 88.597) and is_rated(ladder, "B", 1703.773, 85.934)
+}
+
+// This is a limit that README.md gives.
+test "two with perfect records against a yardstick stay as uncertain as they began if they met" {
+  var ladder = ladder_with([("R", 1500, 0)])
+  rows: List<Row> = [("A", 10, 0, 0, "R"), ("B", 10, 0, 0, "R"), ("C", 10, 0, 0, "R")]
+  expect ladder.survey(votes(rows + [("A", 0, 0, 1, "B")])) == 0
+  expect is_rated(ladder, "A", 1961.778, 350.0) and is_rated(ladder, "B", 1961.778, 350.0)
+  expect is_rated(ladder, "C", 1961.778, 187.508)
 }
 
 test "votes between two newcomers don't make up for one result against a yardstick" {
