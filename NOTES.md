@@ -17,6 +17,7 @@
 10. The order of a survey's results changes no rating.
 11. A survey never raises an uncertainty.
 12. Nobody at or below the lowest strength is ahead of someone above it in the same list of the ranking.
+13. A large batch that a survey holds far from the level that its votes against yardsticks show stays provisional, apart from README.md's limit for one that meets them through one member.
 
 ## Other rules
 - **Anyone whom a period or a survey would leave below the lowest strength comes out at exactly that strength,** with the uncertainty that they'd have had anyway. The exceptions are all for someone who began below it, which takes a rating that was set by hand:
@@ -32,7 +33,7 @@
   - P is the information of the contestant's games against others who are placed, and Y is the sum of what their games against each yardstick count as.
   - T is the variance of their cluster's tie to the yardsticks. A *cluster* is those who are joined by a chain of results that passes through no yardstick. 1/T is the Y that the cluster would have if it were one contestant. With no yardstick, T is 0.
   - So v is 1/P with no yardstick, is 1/Y for someone who only met yardsticks, and is never less than T. Nobody else's starting uncertainty counts, so a crowd of newcomers can't vouch for itself.
-  - D is how far their cluster is held from its level: the points that all of its members would have to move together, from their strengths after the survey, for its expected score against yardsticks to be the one that it got. That's before any lowest strength applies. D is 0 with no yardstick, and infinite if the cluster won every vote against yardsticks or lost every one, which leaves the uncertainty at u.
+  - D is how far their cluster is held from its level: the points that all of its members would have to move together, from their strengths after the survey, for its expected score against yardsticks to be the one that it got. That's before any lowest strength applies. D is 0 with no yardstick, and for someone who met only yardsticks, whatever their record. Otherwise it's infinite if the cluster won every vote against yardsticks or lost every one, which leaves the uncertainty at u.
 - Wins and losses are counted in the period only. The ladder keeps no lifetime record.
 - Beyond the limits of rule 6, wins against unknown opponents can move a rating further. A newcomer who beats five opponents rated 1600 reaches 1939 if they're ± 30, and 1965 if they're ± 350. One win can do the same to a contestant whose own uncertainty is over 400.
 - Strength isn't conserved. In a game between an uncertain contestant and a well-known one, the first moves further.

@@ -64,10 +64,11 @@ fn main() {
 
 **Strengths** are the ones that are likeliest together, to within 0.01, given all of the results and the starting ratings. A draw is half a win and half a loss, rematches count in full, and nobody is held back. Any `lowest_strength` applies afterward.
 
-**Uncertainties** never rise, and the floor applies. With no yardstick, one says how well a contestant is placed within that field. With yardsticks, it also covers how well the group is tied to them, so votes among newcomers can't make up for an uncertain yardstick, or for hardly any results against one. And it covers how far the starting ratings hold the group from the level that its votes against yardsticks show, up to the uncertainty that the contestant began with. NOTES.md has the exact rule, which has three limits:
+**Uncertainties** never rise, and the floor applies. With no yardstick, one says how well a contestant is placed within that field. With yardsticks, it also covers how well the group is tied to them, so votes among newcomers can't make up for an uncertain yardstick, or for hardly any results against one. And it covers how far the starting ratings hold the group from the level that its votes against yardsticks show, up to the uncertainty that the contestant began with. That last part doesn't apply to someone who met only yardsticks, whose uncertainty is just what their starting rating and their votes give: a newcomer who goes 10-0 against a yardstick at 1500 ± 0 is 1962 ± 188. NOTES.md has the exact rule, which has four limits:
 - Where two parts of a group are joined by few results, or by a long chain, the uncertainties may be too small. Two pairs with 1,000 votes each are all ± 30, even if just one vote compares the pairs. So spread the comparisons around.
 - If a large batch meets the yardsticks through just one member, who has far more votes against them than within the batch, the rest may look too sure. With 2,000 votes against a yardstick at 1900 and 398 within a batch of 200 who are all at that level, the rest are 1748 ± 31. So spread the votes against yardsticks over many members.
-- A contestant who wins or loses every vote may stay provisional however many there are, since nothing says how far from the rest it is. A group that wins or loses every vote against yardsticks stays as uncertain as it began, so include a yardstick of about its level.
+- A contestant who wins or loses every vote may stay provisional however many there are, since nothing says how far from the rest it is.
+- A group of two or more, joined by votes among themselves, that wins or loses every vote against yardsticks stays as uncertain as it began. **Such a group can rank low for it,** even below entries with worse records. Two newcomers who each go 10-0 against that yardstick and draw once with each other are 1962 ± 350, and come after one who goes 4-4. So include a yardstick of about the group's level.
 
 **To place a batch that's unusually strong or weak, start it near its level.** Many starting ratings of 1500 outweigh a few votes against yardsticks. If 200 newcomers are all level with a yardstick at 1900, and 40 votes show it, they come out at about 1554, and stay provisional. So before the survey, give each one your guess at the batch's level with a newcomer's uncertainty, as in `ladder.set_rating(entry, Rating { strength: 1850.0, uncertainty: 350.0 })`. If the batch still comes out provisional, set its ratings again from a better guess and submit the same votes, or collect more votes against yardsticks.
 
@@ -182,7 +183,8 @@ The prover can't follow `exp`, so no proof says how far results move a rating, o
 - That busy periods settle at the true odds, for two rivals and for camps of many sizes, with or without gaps between their meetings, and that equally well-known camps up to ± 110 never pass the odds that they scored. The camps of 1,000 were measured by hand.
 - How far a busy period is held back, that newcomers and those with five games or fewer aren't, and that one more win among like opponents never costs strength.
 - That a survey's search ends, and finds the likeliest strengths: on worked cases, generated results, and a million votes in six shapes, which are timed too.
-- A survey's uncertainties, the groups that it's refused with and the count that's left out: against a plain model. Among 200 simulated photos, at least 90% of the true strengths are within two uncertainties, also when they and their yardsticks are 300 above the newcomers' level. Generated batches' uncertainties cover the level that their votes show, or else stay as they began.
+- A survey's uncertainties, the groups that it's refused with and the count that's left out: against a plain model. Among 200 simulated photos, at least 90% of the true strengths are within two uncertainties, also when they and their yardsticks are 300 above the newcomers' level. In generated batches of two or more, the uncertainties cover the level that their votes show, or else stay as they began.
+- That entries who began level and met only the same yardsticks, as often, are in the order of their wins in each list of the ranking. That's with the default settings, and for uncertainties up to 350.
 - That the order of a period's or a survey's results doesn't change any rating.
 - The win probabilities, including that the two sides' add up to one.
 - That newcomers with the same points in a round robin tie exactly, in a period or in a survey, as do others in a period in the cases that NOTES.md gives.

@@ -63,10 +63,12 @@ fn ties_to_yardsticks(field: [Entrant], clusters: Components, links: [List<Link>
 pub fn level_errors(field: [Entrant], clusters: Components, leads: Leads) -> List<F64> {
   var results = List.filled(clusters.count, List<(F64, Tally)>())
   for at, entrant in field {
-    if entrant.is_yardstick { continue }
+    // A cluster of one is a yardstick, or met only yardsticks, so no crowd holds it back.
+    cluster = clusters.labels[at]
+    if clusters.members(cluster).size == 1 { continue }
     for nth, pairing in entrant.pairings {
       if field[pairing.opponent].is_yardstick {
-        results[clusters.labels[at]].push((leads[at][nth], pairing.tally))
+        results[cluster].push((leads[at][nth], pairing.tally))
       }
     }
   }

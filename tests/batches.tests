@@ -152,9 +152,13 @@ test "every batch's uncertainties cover the level that its votes against the yar
     is_about_right =
       (level - F64(batch.start)).abs() <= 60.0 and min(batch.wins, batch.losses) >= 15
     for id in 100 * nth..100 * nth + batch.members {
+      if is_about_right { expect not ladder.is_provisional(id) }
+
+      // Someone who met only the yardstick is in no batch.
+      if batch.members == 1 { continue }
+
       // A survey never raises an uncertainty, so the most that it can do is leave one as it was.
       expect covers(ladder.rating(id), level) or ladder.rating(id).uncertainty == 350.0
-      if is_about_right { expect not ladder.is_provisional(id) }
     }
   }
 }

@@ -143,6 +143,9 @@ test "two with perfect records against a yardstick stay as uncertain as they beg
   expect ladder.survey(votes(rows + [("A", 0, 0, 1, "B")])) == 0
   expect is_rated(ladder, "A", 1961.778, 350.0) and is_rated(ladder, "B", 1961.778, 350.0)
   expect is_rated(ladder, "C", 1961.778, 187.508)
+
+  expect ladder.survey(votes([("D", 4, 4, 0, "R")])) == 0
+  expect ladder.ranking().provisional.map(it => it.contestant) == ["C", "D", "A", "B"]
 }
 
 test "votes between two newcomers don't make up for one result against a yardstick" {

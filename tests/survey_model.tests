@@ -132,7 +132,9 @@ fn Model.uncertainty(self, player: Player) -> F64 {
   y = @against_yardsticks([player])
   t = if among_placed == @games { 0.0 } else { 1.0 / @against_yardsticks(cluster) }
   u = @before.rating(player).uncertainty
-  variance = 1.0 / (1.0 / (u * u) + (p + y) / (1.0 + p * t)) + @level_error(cluster).powi(2)
+  met_only_yardsticks = record_of(player, @games).all(((opponent, _)) => not @is_placed(opponent))
+  d = if met_only_yardsticks { 0.0 } else { @level_error(cluster) }
+  variance = 1.0 / (1.0 / (u * u) + (p + y) / (1.0 + p * t)) + d * d
   variance.sqrt().clamp(@before.settings.min_uncertainty, u)
 }
 
