@@ -136,6 +136,12 @@ test "votes against a yardstick establish provisional members, whatever their re
   expect is_rated(ladder, "A", 1747.578, 88.597) and is_rated(ladder, "B", 1703.773, 85.934)
 }
 
+test "a late entry's rating doesn't depend on how far someone else in the survey moves" {
+  var ladder = ladder_with([("R", 1500, 0), ("Z", 10_000_000_000_000_000, 1_000_000)])
+  expect ladder.survey(votes([("A", 10, 0, 0, "R"), ("Z", 0, 1_000_000, 0, "R")])) == 0
+  expect is_rated(ladder, "A", 1961.778, 187.508)
+}
+
 // This is a limit that README.md gives.
 test "two with perfect records against a yardstick stay as uncertain as they began if they met" {
   var ladder = ladder_with([("R", 1500, 0)])
