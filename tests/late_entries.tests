@@ -1,6 +1,6 @@
 // Tests surveys that place late entries among known ones, where an entry meets only yardsticks.
 import random
-import ratings { Ladder, Period, Rating }
+import ratings { Ladder, Outcome, Period, Rating, Strength }
 
 type Points = Int where 700 <= it <= 2300
 type Known = Int where 0 <= it <= 110
@@ -49,4 +49,49 @@ test "of entries that met the same yardsticks, each is ranked by its wins, and a
   }
 
   for entry in 0..=opponents.size { expect ladder.rating(entry).uncertainty < F64(start.1) }
+}
+
+type Place = Int where 1 <= it <= 3
+type Anyone = Int where -3 <= it <= 3
+type Digits = Int where 0 <= it <= 16
+
+// Contestant 0 meets only the yardsticks. The others meet anyone but 0, and may be set so far from
+// their level that they move by trillions.
+test "someone who met only yardsticks is rated as if theirs were the survey's only results" (
+  yardsticks: [(Strength, Known); 3],
+  start: Rating,
+  own: List<(Outcome, Place, u8)>,
+  starts: [Rating; 3],
+  others: List<(Place, Outcome, Anyone, u8)>,
+  far_off: (Digits, u16),
+) {
+  var alone = Ladder<Int>.new(), votes = Period<Int>.new()
+  for at, (strength, uncertainty) in yardsticks {
+    alone.set_rating(-1 - at, Rating { strength, uncertainty: F64(uncertainty) })
+  }
+
+  alone.set_rating(0, each(start, Rating { ..start, uncertainty: 1e6 }))
+  for (outcome, yardstick, repeats) in own {
+    for _ in 0..=repeats { votes.add(0, outcome, -yardstick) }
+  }
+
+  var together = copy alone
+  _ = alone.survey(votes)
+
+  for at, rating in starts {
+    together.set_rating(1 + at, rating)
+    votes.add(1 + at, :drew_with, -1)
+  }
+
+  for (other, outcome, opponent, repeats) in others {
+    if opponent == 0 or opponent == other { continue }
+    for _ in 0..=repeats { votes.add(other, outcome, opponent) }
+  }
+
+  together.set_rating(4, Rating { strength: F64(10).powi(far_off.0), uncertainty: 1e6 })
+  for _ in 0..=far_off.1 { votes.add(4, :lost_to, -1) }
+
+  _ = together.survey(votes)
+  expect together.rating(0).strength.is_near(alone.rating(0).strength, 0.01)
+  expect together.rating(0).uncertainty.is_near(alone.rating(0).uncertainty, 0.01)
 }
