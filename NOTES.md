@@ -18,6 +18,7 @@
 11. A survey never raises an uncertainty.
 12. Nobody at or below the lowest strength is ahead of someone above it in the same list of the ranking.
 13. A large batch that a survey holds far from the level that its votes against yardsticks show stays provisional, apart from README.md's limit for one that meets them through one member.
+14. Someone who met only yardsticks in a survey gets the same rating, to within 0.01, as if theirs were its only results.
 
 ## Other rules
 - **Anyone whom a period or a survey would leave below the lowest strength comes out at exactly that strength,** with the uncertainty that they'd have had anyway. The exceptions are all for someone who began below it, which takes a rating that was set by hand:
@@ -34,6 +35,7 @@
   - T is the variance of their cluster's tie to the yardsticks. A *cluster* is those who are joined by a chain of results that passes through no yardstick. 1/T is the Y that the cluster would have if it were one contestant. With no yardstick, T is 0.
   - So v is 1/P with no yardstick, is 1/Y for someone who only met yardsticks, and is never less than T. Nobody else's starting uncertainty counts, so a crowd of newcomers can't vouch for itself.
   - D is how far their cluster is held from its level: the points that all of its members would have to move together, from their strengths after the survey, for its expected score against yardsticks to be the one that it got. That's before any lowest strength applies. D is 0 with no yardstick, and for someone who met only yardsticks, whatever their record. Otherwise it's infinite if the cluster won every vote against yardsticks or lost every one, which leaves the uncertainty at u.
+- If a survey moves anyone by more than a trillion points, the strengths of those who met others whom it places may be off by more than 0.01.
 - Wins and losses are counted in the period only. The ladder keeps no lifetime record.
 - Beyond the limits of rule 6, wins against unknown opponents can move a rating further. A newcomer who beats five opponents rated 1600 reaches 1939 if they're ± 30, and 1965 if they're ± 350. One win can do the same to a contestant whose own uncertainty is over 400.
 - Strength isn't conserved. In a game between an uncertain contestant and a well-known one, the first moves further.

@@ -184,6 +184,7 @@ The prover can't follow `exp`, so no proof says how far results move a rating, o
 - How far a busy period is held back, that newcomers and those with five games or fewer aren't, and that one more win among like opponents never costs strength.
 - That a survey's search ends, and finds the likeliest strengths: on worked cases, generated results, and a million votes in six shapes, which are timed too.
 - A survey's uncertainties, the groups that it's refused with and the count that's left out: against a plain model. Among 200 simulated photos, at least 90% of the true strengths are within two uncertainties, also when they and their yardsticks are 300 above the newcomers' level. In generated batches of two or more, the uncertainties cover the level that their votes show, or else stay as they began.
+- That someone who met only yardsticks gets the same rating, to within 0.01, as if theirs were the survey's only results.
 - That entries who began level and met only the same yardsticks, as often, are in the order of their wins in each list of the ranking. That's with the default settings, and for uncertainties up to 350.
 - That the order of a period's or a survey's results doesn't change any rating.
 - The win probabilities, including that the two sides' add up to one.

@@ -19,14 +19,41 @@ type Point { position: List<F64>, leads: Leads }
 
 // How far each entrant's strength moves, in points.
 pub fn likeliest_shifts(field: [Entrant]) -> List<F64> {
+  var shifts = search(field)
+  if tolerance_for(shifts) == close_enough { return shifts }
+
+  // A huge shift ended the search early for everyone, even for those whom it has no bearing on.
+  for at, entrant in field {
+    if not entrant.is_yardstick and entrant.pairings.all(it => field[it.opponent].is_yardstick) {
+      shifts[at] = search(field_around(entrant, field))[0]
+    }
+  }
+
+  shifts
+}
+
+// A float can't hold a shift of many billions as closely as `close_enough`.
+fn tolerance_for(shifts: [F64]) -> F64 { max(close_enough, 1e-14 * largest(shifts)) }
+
+// A field of just this entrant, and then the yardsticks that they met. Those don't move, so they
+// need no pairings.
+fn field_around(entrant: Entrant, field: [Entrant]) -> List<Entrant> {
+  var around: List<Entrant> = [entrant]
+  for nth, pairing in entrant.pairings {
+    around[0].pairings[nth].opponent = around.size
+    around.push(Entrant { start: field[pairing.opponent].start, is_yardstick: true, pairings: [] })
+  }
+
+  around
+}
+
+fn search(field: [Entrant]) -> List<F64> {
   leeways = field.map(entrant => entrant.leeway())
   var point = Point { position: List.filled(field.size, 0.0), leads: starting_leads(field) }
   loop {
     step = newton_step(point.slope(field), links_at(field, point.leads), leeways)
     length = largest(times(leeways, step))
-
-    // A float can't hold a shift of many billions as closely as `close_enough`.
-    if length <= max(close_enough, 1e-14 * largest(times(leeways, point.position))) {
+    if length <= tolerance_for(times(leeways, point.position)) {
       return times(leeways, moved(point.position, 1.0, step))
     }
 

@@ -142,6 +142,15 @@ test "a late entry's rating doesn't depend on how far someone else in the survey
   expect is_rated(ladder, "A", 1961.778, 187.508)
 }
 
+// So wide an uncertainty changes hundreds of times as fast as the strength does.
+test "nor does the uncertainty of one who began at ± 1,000,000" {
+  var alone = ladder_with([("R", 0, 0), ("A", 0, 1_000_000), ("Z", 100_000_000_000_000, 1_000_000)])
+  var together = copy alone
+  expect alone.survey(votes([("A", 0, 1, 0, "R")])) == 0
+  expect together.survey(votes([("A", 0, 1, 0, "R"), ("Z", 0, 17_610, 0, "R")])) == 0
+  expect is_rated(together, "A", alone.rating("A").strength, alone.rating("A").uncertainty)
+}
+
 // This is a limit that README.md gives.
 test "two with perfect records against a yardstick stay as uncertain as they began if they met" {
   var ladder = ladder_with([("R", 1500, 0)])
