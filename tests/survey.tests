@@ -295,9 +295,12 @@ test "an empty survey is accepted, and changes nothing" {
   expect json.encode(ladder) == json.encode(before)
 }
 
-test "a refusal says what the survey lacks" {
-  expect "{Disconnected<Int> { groups: [[1, 2]] }}"
-    == "a group in the survey has no result against anyone established"
+test "a refusal says what the survey lacks, even if nobody is established" {
+  groups = refused_groups(ladder_with([("M", 1500, 120)]), [("X", 1, 0, 0, "Y")])
+  expect groups == [["X", "Y"]]
+  expect "{Disconnected<Text> { groups }}"
+    == "a group in the survey has no result against anyone established, "
+      + "or against anyone on the ladder if nobody is established"
   expect "{Disconnected<Int> { groups: [[1, 2], [3, 4]] }}"
     == "2 groups in the survey have no result against each other or anyone established"
 }
