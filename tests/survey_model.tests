@@ -2,7 +2,7 @@
 // README.md and NOTES.md, and shares nothing with the code.
 import json
 import random
-import ratings { Ladder, Outcome, Period, Rating, Settings }
+import ratings { Disconnected, Ladder, Outcome, Period, Rating, Settings }
 
 type Player = ann | bo | cy | di | ed | flo
 type Game = (Player, Outcome, Player)
@@ -236,6 +236,43 @@ test "nobody joins a ladder by a survey unless a chain of results ties them to s
   results = period_of(games)
   _ = ladder.survey(results) catch _ {}
   for player in ladder.contestants() { expect members.any(it => joined_to(player, games).has(it)) }
+}
+
+// Those whom a refusal's message tells its first group to meet, going only by its words.
+fn advised_opponents(refusal: Disconnected<Player>, ladder: Ladder<Player>) -> List<Player> {
+  message = "{refusal}"
+  established = ladder.ranking().established.map(it => it.contestant)
+  if message.contains("anyone established") and not established.is_empty() { return established }
+  if message.contains("each other") { return refusal.groups[1] }
+  if message.contains("anyone on the ladder") { return ladder.contestants() }
+  []
+}
+
+test "a refusal asks for something that can be done, and doing as it says gets the survey in" (
+  members: List<(Player, Spread)>,
+  idle_periods: u8,
+  offered: List<(Game, u8)>,
+) {
+  var ladder = Ladder<Player>.new(), results = period_of(games_of(offered))
+  for (player, spread) in members {
+    ladder.set_rating(player, Rating { strength: 1500.0, uncertainty: F64(spread) })
+  }
+
+  ladder.skip(idle_periods)
+
+  // There are at most three groups, and each needs one more result.
+  for _ in 0..3 {
+    _ = ladder.survey(results) catch refusal {
+      opponents = advised_opponents(refusal, ladder)
+      expect not opponents.is_empty()
+      results.add(refusal.groups[0][0], :drew_with, opponents[0])
+      continue
+    }
+
+    return
+  }
+
+  expect ladder.survey(results) succeeds
 }
 
 type Rounds = Int where 1 <= it <= 3
