@@ -14,7 +14,8 @@ pub data Disconnected<Id: Owned> { groups: List<List<Id>> }
 pub Disconnected<Id: Owned> is Shown {
   fn text(self) -> Text {
     if @groups.size == 1 {
-      return "a group in the survey has no result against anyone established"
+      return "a group in the survey has no result against anyone established, "
+        + "or against anyone on the ladder if nobody is established"
     }
 
     "{@groups.size} groups in the survey have no result against each other or anyone established"
