@@ -1,8 +1,7 @@
 # Notes
 
 ## Open questions about the spec
-- Should a survey also cover a batch that's held away from the one member who ties it to the yardsticks? The ticket asks for one simple rule, and D below measures only the votes against yardsticks, so such a batch can still be established at the wrong level, as README.md warns. Covering it would take a second search of the whole field.
-- Who counts as a newcomer in a busy period? The ladder keeps only a strength and an uncertainty, so it can't tell a rating that was set by hand from the same one after a long gap. It goes by the rating: someone set to 1800 ± 350 is held back in their first period, and someone who comes back at exactly 1500 ± 350 isn't.
+None.
 
 ## Rules that must always hold
 1. Every result in a period is judged against the ratings held when it began, so the order of the results doesn't affect any rating.
@@ -26,7 +25,7 @@
   - If they only lost, it stays as it is too, and neither rises nor falls further (rule 2).
 - Results that end at the lowest strength all move a rating equally, however surprising they were. Being lifted to it doesn't count toward a busy period's share.
 - **A busy period moves a rating by at most the share u² / (u² + o²).** The strength goes at most that share of the way to the one that the period's results alone show, and the variance falls by at most that share. Here u is the contestant's uncertainty, and o² is the mean over their games of the square of the opponent's, which counts as no more than u. Both are those held when the period began, with its drift added. So the share is a half among equals, however uncertain they are, is never less, and is 1 against fixed ratings.
-  - A period is busy for anyone who plays more than five games in it, unless they're new. That's anyone who began it with exactly a newcomer's rating, in both strength and uncertainty, or more uncertain than a newcomer.
+  - A period is busy for anyone who plays more than five games in it, unless they're new. That's anyone who began it with exactly a newcomer's rating, in both strength and uncertainty, or more uncertain than a newcomer. It goes by the rating alone, so someone set to 1800 ± 350 is held back in their first period, and someone who comes back at exactly 1500 ± 350 isn't.
   - So that a sixth game doesn't undo five, someone who dropped fewer than five points in their n games, where a draw is half a point, may always rise as far as they would, unheld, if each game counted for 5/n. The same goes for falling, for someone who scored fewer than five. This only matters if they and an opponent are both over ± 150.
 - The strength that results alone show is the likeliest one if the old rating is ignored. It's infinite for someone who only won or only lost, so their strength is never held back.
 - **A survey leaves each contestant whom it places with the uncertainty √(1 / (1/u² + 1/v) + D²), or u if that's less,** where u is the one that they started with, and v = (1 + P·T) / (P + Y). The floor then applies as in a period.

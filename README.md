@@ -128,7 +128,7 @@ Results against unknown opponents say little, however many there are, so **submi
 
 **A larger drift can keep light players provisional.** With the default, one even game a period against a well-known opponent establishes a newcomer in 11 periods. With 35, two equals who meet once a period stay provisional for good. A saved ladder keeps the drift that it was saved with, which is 35 if it has an earlier version's default.
 
-**A busy period may move a rating only part of the way.** If two camps only play each other, as solvers and puzzles do, each is judged against the other's old ratings, so the odds would swing if both corrected the whole error. Someone with more than five games in a period therefore takes only their share. Among equals, that's about half the way to what their results show, and against fixed ratings there's no limit. Their uncertainty narrows less to match. NOTES.md has the exact rule.
+**A busy period may move a rating only part of the way.** If two camps only play each other, as solvers and puzzles do, each is judged against the other's old ratings, so the odds would swing if both corrected the whole error. Someone with more than five games in a period therefore takes only their share. Among equals, that's about half the way to what their results show, and against fixed ratings there's no limit. Their uncertainty narrows less to match, so if both sides are over ± 150, a sixth game in a period can leave a rating less sure than five did. NOTES.md has the exact rule.
 
 **Anyone back from a long gap may be held back in a busy period, and may stay provisional.** Two camps that meet once a year on a daily ladder get about the right odds from their second contest, but come out of each later one at ± 247, however many games they play. **So use a survey for such a contest.** The gap has left them provisional, and a survey places them all at once. If anyone on the ladder is still established, it needs some results against them too.
 

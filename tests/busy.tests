@@ -69,6 +69,13 @@ test "a sixth game never undoes what five achieved" (own: Spread, theirs: Spread
   expect even <= if min(own, theirs) <= 150 { odd } else { max(odd, halved + 1e-9) }
 }
 
+// This is a limit that README.md gives.
+test "between very uncertain sides, a sixth game can leave a rating less sure than five did" {
+  five = after_games(300.0, 300.0, 3, 2, Settings {})
+  six = after_games(300.0, 300.0, 3, 3, Settings {})
+  expect six.uncertainty > five.uncertainty
+}
+
 type Start = Int where 500 <= it <= 2500
 
 test "one more win never costs strength, and one more loss never adds any" (
