@@ -260,9 +260,13 @@ test "a refusal asks for something that can be done, and doing as it says gets t
 
   ladder.skip(idle_periods)
 
-  // There are at most three groups, and each needs one more result.
-  for _ in 0..3 {
+  var refusals = 0
+  loop {
     _ = ladder.survey(results) catch refusal {
+      // There are at most three groups, and each needs one more result.
+      refusals += 1
+      expect refusals <= 3
+
       opponents = advised_opponents(refusal, ladder)
       expect not opponents.is_empty()
       results.add(refusal.groups[0][0], :drew_with, opponents[0])
@@ -271,8 +275,6 @@ test "a refusal asks for something that can be done, and doing as it says gets t
 
     return
   }
-
-  expect ladder.survey(results) succeeds
 }
 
 type Rounds = Int where 1 <= it <= 3
