@@ -64,7 +64,7 @@ fn Model.reach(self, player: Player, start: Rating, games: [Game]) -> F64 {
   1.0 / (1.0 + terms.sorted_by(it => it).sum() / F64(opponents.size))
 }
 
-// The rule for the lowest strength, as NOTES.md states it. `self` has had the period's drift.
+// The rule for the lowest strength, as README.md states it. `self` has had the period's drift.
 fn Model.least_strength(self, player: Player, meetings: [Meeting]) -> Strength? {
   lowest = try @settings.lowest_strength
   own = @rating(player)
