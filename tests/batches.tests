@@ -2,29 +2,19 @@
 // yardsticks.
 import random
 import ratings { Ladder, Period, Rating }
+import ./helpers { Row, is_about, is_at, ladder_with, results_of }
 
 const yardstick = -1
 
-fn ladder_with_yardstick(strength: F64) -> Ladder<Int> {
-  var ladder = Ladder<Int>.new()
-  ladder.set_rating(yardstick, Rating { strength, uncertainty: 0.0 })
-  ladder
-}
-
-fn add_votes(edit votes: Period<Int>, a: Int, wins: Int, losses: Int, b: Int) {
-  for _ in 0..wins { votes.add(a, :beat, b) }
-  for _ in 0..losses { votes.add(a, :lost_to, b) }
-}
-
 // Each pair among 200 wins one vote each, and the first few also go 1-1 against the yardstick.
-fn even_votes(compared: Int) -> Period<Int> {
-  var votes = Period<Int>.new()
+fn even_votes(compared: Int) -> List<Row<Int>> {
+  var rows = List<Row<Int>>()
   for a in 0..200 {
-    for b in 0..a { add_votes(edit votes, a, 1, 1, b) }
+    for b in 0..a { rows.push((a, 1, 1, 0, b)) }
   }
 
-  for a in 0..compared { add_votes(edit votes, a, 1, 1, yardstick) }
-  votes
+  for a in 0..compared { rows.push((a, 1, 1, 0, yardstick)) }
+  rows
 }
 
 fn covers(rating: Rating, truth: F64) -> Bool {
@@ -33,30 +23,30 @@ fn covers(rating: Rating, truth: F64) -> Bool {
 
 test "a batch that's held far from its yardstick's level stays provisional" {
   (compared, theirs, others) = each((20, 1554.705, 1553.390), (100, 1690.541, 1689.607))
-  var ladder = ladder_with_yardstick(1900.0)
-  expect ladder.survey(even_votes(compared)) == 0
+  var ladder = ladder_with([(yardstick, 1900, 0)])
+  expect ladder.survey(results_of(even_votes(compared))) == 0
   for id in 0..200 {
-    expect ladder.rating(id).strength.is_near(if id < compared { theirs } else { others }, 0.01)
+    expect is_at(ladder.rating(id), if id < compared { theirs } else { others })
     expect ladder.is_provisional(id) and covers(ladder.rating(id), 1900.0)
   }
 }
 
 test "a batch whose level is right is established" {
-  var ladder = ladder_with_yardstick(1500.0)
-  expect ladder.survey(even_votes(20)) == 0
+  var ladder = ladder_with([(yardstick, 1500, 0)])
+  expect ladder.survey(results_of(even_votes(20))) == 0
   for id in 0..200 {
-    expect ladder.rating(id).strength.is_near(1500.0, 0.01) and not ladder.is_provisional(id)
+    expect is_at(ladder.rating(id), 1500.0) and not ladder.is_provisional(id)
   }
 }
 
 // This is what README.md advises.
 test "a strong batch is established at its level if it starts near there" {
-  var ladder = ladder_with_yardstick(1900.0)
+  var ladder = ladder_with([(yardstick, 1900, 0)])
   for id in 0..200 {
     ladder.set_rating(id, Rating { strength: 1850.0, uncertainty: 350.0 })
   }
 
-  expect ladder.survey(even_votes(20)) == 0
+  expect ladder.survey(results_of(even_votes(20))) == 0
   for id in 0..200 {
     expect covers(ladder.rating(id), 1900.0) and not ladder.is_provisional(id)
   }
@@ -64,41 +54,39 @@ test "a strong batch is established at its level if it starts near there" {
 
 test "a batch that won or lost every vote against the yardstick is no surer than it began" {
   (wins, losses) = each((100, 0), (0, 100))
-  var ladder = ladder_with_yardstick(1500.0), votes = even_votes(0)
-  add_votes(edit votes, 0, wins, losses, yardstick)
+  var ladder = ladder_with([(yardstick, 1500, 0)])
+  votes = results_of(even_votes(0) + [(0, wins, losses, 0, yardstick)])
   expect ladder.survey(votes) == 0
   for id in 0..200 { expect ladder.rating(id).uncertainty == 350.0 }
 }
 
 // This is a limit that README.md gives.
 test "a batch whose many votes against the yardstick all go through one member can look too sure" {
-  var ladder = ladder_with_yardstick(1900.0), votes = even_votes(0)
-  add_votes(edit votes, 0, 1000, 1000, yardstick)
+  var ladder = ladder_with([(yardstick, 1900, 0)])
+  votes = results_of(even_votes(0) + [(0, 1000, 1000, 0, yardstick)])
   expect ladder.survey(votes) == 0
   expect (ladder.rating(1).strength.round(), ladder.rating(1).uncertainty.round()) == (1748.0, 31.0)
 }
 
 test "a lone newcomer is established far from where they started" {
-  var ladder = ladder_with_yardstick(1900.0), votes = Period<Int>.new()
-  add_votes(edit votes, 0, 10, 10, yardstick)
-  expect ladder.survey(votes) == 0
-  expect ladder.rating(0).strength.is_near(1881.200, 0.01) and not ladder.is_provisional(0)
+  var ladder = ladder_with([(yardstick, 1900, 0)])
+  expect ladder.survey(results_of([(0, 10, 10, 0, yardstick)])) == 0
+  expect is_at(ladder.rating(0), 1881.200) and not ladder.is_provisional(0)
 }
 
 test "those who met only the yardstick aren't held with a batch in the same survey" {
-  var ladder = ladder_with_yardstick(1900.0), votes = even_votes(20)
-  add_votes(edit votes, 200, 10, 10, yardstick)
-  add_votes(edit votes, 201, 10, 0, yardstick)
+  var ladder = ladder_with([(yardstick, 1900, 0)])
+  votes = results_of(even_votes(20) + [(200, 10, 10, 0, yardstick), (201, 10, 0, 0, yardstick)])
   expect ladder.survey(votes) == 0
   for id in 0..200 {
-    expect ladder.rating(id).strength.is_near(if id < 20 { 1554.705 } else { 1553.390 }, 0.01)
+    expect is_at(ladder.rating(id), if id < 20 { 1554.705 } else { 1553.390 })
     expect ladder.rating(id).uncertainty == 350.0 and ladder.is_provisional(id)
   }
 
   (even, perfect) = (ladder.rating(200), ladder.rating(201))
-  expect even.strength.is_near(1881.200, 0.01) and even.uncertainty.is_near(75.949, 0.01)
+  expect is_about(even, 1881.200, 75.949)
   expect not ladder.is_provisional(200)
-  expect perfect.strength.is_near(2265.720, 0.01) and perfect.uncertainty.is_near(157.645, 0.01)
+  expect is_about(perfect, 2265.720, 157.645)
 }
 
 test "the uncertainties of 200 entries are honest, at the newcomers' level or 300 above it" {
@@ -136,17 +124,17 @@ test "every batch's uncertainties cover the level that its votes against the yar
   strength: Points,
   batches: [Batch; 3],
 ) {
-  var ladder = ladder_with_yardstick(F64(strength)), votes = Period<Int>.new()
+  var ladder = ladder_with([(yardstick, F64(strength), 0)]), rows = List<Row<Int>>()
   for nth, batch in batches {
     first = 100 * nth
-    add_votes(edit votes, first, batch.wins, batch.losses, yardstick)
+    rows.push((first, batch.wins, batch.losses, 0, yardstick))
     for id in first..first + batch.members {
       ladder.set_rating(id, Rating { strength: F64(batch.start), uncertainty: 350.0 })
-      if id != first { add_votes(edit votes, id, 50, 50, first) }
+      if id != first { rows.push((id, 50, 50, 0, first)) }
     }
   }
 
-  expect ladder.survey(votes) == 0
+  expect ladder.survey(results_of(rows)) == 0
   for nth, batch in batches {
     level = F64(strength) + 400.0 * (F64(batch.wins) / F64(batch.losses)).log10()
     is_about_right =

@@ -2,6 +2,7 @@
 // README.md quotes the leagues' figures, so change them together.
 import random
 import ratings { Ladder, Outcome, Period, Rating, Settings }
+import ./helpers { is_about }
 
 // Sets the ratings of A, B and C, and rates a period in which A beats B.
 fn after_one_game(a: Rating, others: Rating) -> Ladder<Text> {
@@ -10,10 +11,6 @@ fn after_one_game(a: Rating, others: Rating) -> Ladder<Text> {
   period.add("A", :beat, "B")
   ladder.rate(period)
   ladder
-}
-
-fn is_about(rating: Rating, strength: F64, uncertainty: F64) -> Bool {
-  rating.strength.is_near(strength, 0.005) and rating.uncertainty.is_near(uncertainty, 0.005)
 }
 
 test "those who play get the drift first, and their results then move and narrow that rating" {

@@ -1,17 +1,9 @@
 // Tests the ladder as a user of the package sees it.
 import ratings { Ladder, Outcome, Period, Rating, Settings, Strength }
+import ./helpers { period_of }
 
 type Player = ann | bo | cy | di | ed
 type Results = List<(Player, Outcome, Player)>
-
-fn period_of(results: Results) -> Period<Player> {
-  var period = Period<Player>.new()
-  for (first, outcome, second) in results {
-    if first != second { period.add(first, outcome, second) }
-  }
-
-  period
-}
 
 fn ladder_after(history: [Results]) -> Ladder<Player> {
   var ladder = Ladder<Player>.new()
@@ -146,7 +138,7 @@ test "absence stops at the uncertainty that the settings give a newcomer" {
   if each(true, false) {
     ladder.skip(1000)
   } else {
-    for _ in 0..1000 { ladder.rate(period_of([])) }
+    for _ in 0..1000 { ladder.rate(Period<Player>.new()) }
   }
 
   expect ladder.rating(:ann) == Rating { strength: 1800.0, uncertainty: limit }
@@ -162,7 +154,7 @@ test "skipping periods is the same as rating empty ones" (
   skipped.set_rating(:ann, rating)
   var rated = copy skipped
   skipped.skip(periods)
-  for _ in 0..periods { rated.rate(period_of([])) }
+  for _ in 0..periods { rated.rate(Period<Player>.new()) }
   expect skipped.rating(:ann).uncertainty.is_near(rated.rating(:ann).uncertainty, 1e-6)
 }
 

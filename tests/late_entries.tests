@@ -1,6 +1,7 @@
 // Tests surveys that place late entries among known ones, where an entry meets only yardsticks.
 import random
 import ratings { Ladder, Outcome, Period, Rating, Strength }
+import ./helpers { ladder_with, names }
 
 type Points = Int where 700 <= it <= 2300
 type Known = Int where 0 <= it <= 110
@@ -11,25 +12,17 @@ type Votes = Int where 1 <= it <= 30
 data Yardstick { strength: Points, uncertainty: Known, votes: Votes }
 type Yardsticks = List<Yardstick> where 1 <= it.size <= 5
 
-// The yardsticks' ids count down from -1.
-fn ladder_with(yardsticks: [Yardstick]) -> Ladder<Int> {
-  var ladder = Ladder<Int>.new()
-  for at, it in yardsticks {
-    ladder.set_rating(-1 - at, Rating {
-      strength: F64(it.strength),
-      uncertainty: F64(it.uncertainty),
-    })
-  }
-
-  ladder
-}
-
 test "of entries that met the same yardsticks, each is ranked by its wins, and all are surer" (
   yardsticks: Yardsticks,
   start: (Points, Unknown),
   seed: u32,
 ) {
-  var ladder = ladder_with(yardsticks), votes = Period<Int>.new(), rng = random.new(seed)
+  // The yardsticks' ids count down from -1.
+  var ladder = ladder_with(List.filled_by(yardsticks.size, at => {
+    (-1 - at, F64(yardsticks[at].strength), F64(yardsticks[at].uncertainty))
+  }))
+
+  var votes = Period<Int>.new(), rng = random.new(seed)
   var opponents = List<Int>()
   for at, yardstick in yardsticks { opponents.grow_by(yardstick.votes, -1 - at) }
 
@@ -45,7 +38,7 @@ test "of entries that met the same yardsticks, each is ranked by its wins, and a
   expect ladder.survey(votes) == 0
   ranking = ladder.ranking()
   for list in [ranking.established, ranking.provisional] {
-    expect list.map(it => it.contestant).filter(id => id >= 0).reversed().is_sorted()
+    expect names(list).filter(id => id >= 0).reversed().is_sorted()
   }
 
   for entry in 0..=opponents.size { expect ladder.rating(entry).uncertainty < F64(start.1) }

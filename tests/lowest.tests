@@ -3,6 +3,7 @@ import json
 import ratings { Ladder, Outcome, Period, Rating, Settings, Standing }
 import sim
 import tasks
+import ./helpers { is_about, is_held_at, ladder_with, names, results_of }
 
 // Settings that are out of range panic.
 fn is_accepted(lowest: F64, newcomer: F64) -> Bool {
@@ -25,40 +26,11 @@ test "a lowest strength has to be finite, and no more than a newcomer's" {
   expect not is_accepted(each(newcomer + 1.0, F64.nan(), F64.infinity(), -F64.infinity()), newcomer)
 }
 
-fn ladder_with(lowest: F64?, ratings: [(Text, Int, Int)]) -> Ladder<Text> {
-  var ladder = Ladder<Text>.new(Settings { lowest_strength: lowest })
-  for (id, strength, uncertainty) in ratings {
-    ladder.set_rating(id, Rating { strength: F64(strength), uncertainty: F64(uncertainty) })
-  }
-
-  ladder
-}
-
-// Two contestants, and between them the first one's wins, losses and draws.
-type Row = (Text, Int, Int, Int, Text)
-
-fn games(rows: [Row]) -> Period<Text> {
-  var results = Period<Text>.new()
-  for (a, wins, losses, draws, b) in rows {
-    for _ in 0..wins { results.add(a, :beat, b) }
-    for _ in 0..losses { results.add(a, :lost_to, b) }
-    for _ in 0..draws { results.add(a, :drew_with, b) }
-  }
-
-  results
-}
-
-fn is_about(rating: Rating, strength: F64, uncertainty: F64) -> Bool {
-  rating.strength.is_near(strength, 0.01) and rating.uncertainty.is_near(uncertainty, 0.01)
-}
-
-fn is_held_at(rating: Rating, strength: F64, uncertainty: F64) -> Bool {
-  rating.strength == strength and rating.uncertainty.is_near(uncertainty, 0.01)
-}
+const lowest_1200 = Settings { lowest_strength: 1200.0 }
 
 fn after_a_bad_start(lowest: F64?) -> Ladder<Text> {
-  var ladder = ladder_with(lowest, [("R", 1500, 0)])
-  ladder.rate(games([("A", 0, 10, 0, "R"), ("B", 0, 1, 0, "R")]))
+  var ladder = ladder_with([("R", 1500, 0)], Settings { lowest_strength: lowest })
+  ladder.rate(results_of([("A", 0, 10, 0, "R"), ("B", 0, 1, 0, "R")]))
   ladder
 }
 
@@ -73,25 +45,21 @@ test "ten losses stop at the lowest strength, and one loss is rated as without i
 test "no debt is remembered, whether or not the ladder is saved in between" {
   var ladder = after_a_bad_start(1200.0)
   if each(false, true) { ladder = json.decode<Ladder<Text>>(json.encode(ladder)) }
-  ladder.rate(games([("A", 0, 3, 0, "R")]))
+  ladder.rate(results_of([("A", 0, 3, 0, "R")]))
   expect is_held_at(ladder.rating("A"), 1200.0, 162.836)
-  ladder.rate(games([("A", 1, 0, 0, "R")]))
+  ladder.rate(results_of([("A", 1, 0, 0, "R")]))
   expect is_about(ladder.rating("A"), 1315.187, 151.666)
 }
 
-fn names(standings: [Standing<Text>]) -> List<Text> {
-  standings.map(standing => standing.contestant)
-}
-
 test "losing every game at the lowest strength is no way up the ranking" {
-  starts: List<(Text, Int, Int)> = [
+  starts: List<(Text, F64, F64)> = [
     ("R", 1200, 0),
     ("B", 1200, 100),
     ("A", 1200, 100),
     ("C", 1200, 100),
   ]
-  var held = ladder_with(1200.0, starts), free = ladder_with(none, starts)
-  period = games([("A", 0, 20, 0, "R"), ("B", 1, 2, 0, "R"), ("C", 3, 2, 0, "R")])
+  var held = ladder_with(starts, lowest_1200), free = ladder_with(starts)
+  period = results_of([("A", 0, 20, 0, "R"), ("B", 1, 2, 0, "R"), ("C", 3, 2, 0, "R")])
   held.rate(period)
   free.rate(period)
   ranked = held.ranking().established
@@ -108,8 +76,8 @@ test "among the provisional too, ten losses rank below one" {
 }
 
 test "those at the lowest strength tie, whatever their cautious strengths" {
-  var ladder = ladder_with(1200.0, [("B", 1220, 100), ("A", 1210, 60), ("C", 1250, 50)])
-  ladder.rate(games([("C", 3, 0, 0, "A"), ("C", 3, 0, 0, "B")]))
+  var ladder = ladder_with([("B", 1220, 100), ("A", 1210, 60), ("C", 1250, 50)], lowest_1200)
+  ladder.rate(results_of([("C", 3, 0, 0, "A"), ("C", 3, 0, 0, "B")]))
   ranked = ladder.ranking().established
   expect names(ranked) == ["C", "B", "A"]
   expect is_about(ranked[0].rating, 1285.433, 50.931)
@@ -121,8 +89,8 @@ test "those at the lowest strength tie, whatever their cautious strengths" {
 }
 
 test "the lowest strength may be a newcomer's" {
-  var ladder = ladder_with(1500.0, [])
-  ladder.rate(games([("A", 1, 0, 0, "B")]))
+  var ladder = ladder_with<Text>([], Settings { lowest_strength: 1500.0 })
+  ladder.rate(results_of([("A", 1, 0, 0, "B")]))
   expect is_about(ladder.rating("A"), 1663.845, 294.555)
   expect is_held_at(ladder.rating("B"), 1500.0, 294.555)
 }
@@ -132,22 +100,22 @@ test "a ladder that was saved before there was a lowest strength opens with none
     `{"settings":{"newcomer":{"strength":1500,"uncertainty":350},"drift":20,"min_uncertainty":30,"provisional_above":110,"caution":2},"ratings":{"R":{"strength":1500,"uncertainty":0}}}`
   )
   expect ladder.settings.lowest_strength is none
-  ladder.rate(games([("A", 0, 10, 0, "R")]))
+  ladder.rate(results_of([("A", 0, 10, 0, "R")]))
   expect is_about(ladder.rating("A"), 1038.222, 187.508)
 }
 
 test "a rating that's set below the lowest strength is kept through saving and absence" {
-  var ladder = ladder_with(1200.0, [("A", 800, 50)])
+  var ladder = ladder_with([("A", 800, 50)], lowest_1200)
   ladder = json.decode<Ladder<Text>>(json.encode(ladder))
   expect ladder.rating("A") == Rating { strength: 800.0, uncertainty: 50.0 }
-  ladder.rate(games([("B", 1, 0, 0, "C")]))
+  ladder.rate(results_of([("B", 1, 0, 0, "C")]))
   ladder.skip(3)
   expect ladder.rating("A").strength == 800.0
 }
 
 test "a fixed rating below the lowest strength stays there, and counts as it is" {
-  var held = ladder_with(1200.0, [("Bot", 800, 0)]), free = ladder_with(none, [("Bot", 800, 0)])
-  period = games([("A", 3, 0, 1, "Bot")])
+  var held = ladder_with([("Bot", 800, 0)], lowest_1200), free = ladder_with([("Bot", 800, 0)])
+  period = results_of([("A", 3, 0, 1, "Bot")])
   held.rate(period)
   free.rate(period)
   expect held.rating("Bot") == Rating { strength: 800.0, uncertainty: 0.0 }
@@ -155,25 +123,25 @@ test "a fixed rating below the lowest strength stays there, and counts as it is"
 }
 
 test "someone below the lowest strength who only loses neither rises nor falls" {
-  var ladder = ladder_with(1200.0, [("A", 800, 50), ("R", 900, 0)])
-  ladder.rate(games([("A", 0, each(1, 5, 100), 0, "R")]))
+  var ladder = ladder_with([("A", 800, 50), ("R", 900, 0)], lowest_1200)
+  ladder.rate(results_of([("A", 0, each(1, 5, 100), 0, "R")]))
   expect ladder.rating("A").strength == 800.0
 }
 
 test "a win or a draw lifts someone who was set below the lowest strength" {
   (wins, losses, draws) = each((1, 0, 0), (0, 0, 1), (1, 4, 0), (100, 0, 0))
-  var ladder = ladder_with(1200.0, [("A", 800, 50), ("R", 900, 0)])
-  ladder.rate(games([("A", wins, losses, draws, "R")]))
+  var ladder = ladder_with([("A", 800, 50), ("R", 900, 0)], lowest_1200)
+  ladder.rate(results_of([("A", wins, losses, draws, "R")]))
   expect ladder.rating("A").strength == 1200.0
 }
 
 test "a busy period lifts those who were set below it just as a light one does" {
-  var ladder = ladder_with(1200.0, [("R", 900, 0)])
+  var ladder = ladder_with([("R", 900, 0)], lowest_1200)
   for id in ["A", "B", "C", "D", "E", "F"] {
     ladder.set_rating(id, Rating { strength: 800.0, uncertainty: 50.0 })
   }
 
-  ladder.rate(games([
+  ladder.rate(results_of([
     ("A", 2, 3, 0, "R"),
     ("B", 3, 3, 0, "R"),
     ("C", 0, 4, 1, "R"),
@@ -190,21 +158,22 @@ test "a busy period lifts those who were set below it just as a light one does" 
 
 test "a busy period lifts someone who was set below it all the way, whatever their results show" {
   (uncertainty, wins, losses) =
-    each((50, 10, 100), (50, 3, 3), (50, 50, 50), (50, 10, 1), (350, 50, 50))
-  var ladder = ladder_with(1200.0, [("A", 800, uncertainty), ("R", 900, 0)])
-  ladder.rate(games([("A", wins, losses, 0, "R")]))
+    each((50.0, 10, 100), (50.0, 3, 3), (50.0, 50, 50), (50.0, 10, 1), (350.0, 50, 50))
+  var ladder = ladder_with<Text>([("A", 800, uncertainty), ("R", 900, 0)], lowest_1200)
+  ladder.rate(results_of([("A", wins, losses, 0, "R")]))
   expect ladder.rating("A").strength == 1200.0
 }
 
 test "a busy period holds up anyone who began at or above it, whatever their results show" {
-  var ladder = ladder_with(1200.0, [("A", each(1200, 1201, 1500), 100), ("R", 900, 0)])
-  ladder.rate(games([("A", 50, 50, 0, "R")]))
+  var ladder = ladder_with([("A", each(1200, 1201, 1500), 100), ("R", 900, 0)], lowest_1200)
+  ladder.rate(results_of([("A", 50, 50, 0, "R")]))
   expect ladder.rating("A").strength == 1200.0
 }
 
 test "a survey places the weakest samples at the lowest strength, and the rest as without it" {
-  var held = ladder_with(1300.0, []), free = ladder_with(none, [])
-  votes = games(List.filled_by(9, at => ("{at + 1}", 120, 80, 0, "{at + 2}")))
+  var held = ladder_with<Text>([], Settings { lowest_strength: 1300.0 })
+  var free = ladder_with<Text>([])
+  votes = results_of(List.filled_by(9, at => ("{at + 1}", 120, 80, 0, "{at + 2}")))
   expect held.survey(votes) == 0 and free.survey(votes) == 0
   for sample in 1..=8 { expect held.rating("{sample}") == free.rating("{sample}") }
   expect is_about(held.rating("1"), 1802.813, 30.0) and is_about(held.rating("8"), 1333.757, 30.0)
@@ -213,15 +182,15 @@ test "a survey places the weakest samples at the lowest strength, and the rest a
 }
 
 test "of those who were set below it, a survey lifts only the placed who didn't lose every vote" {
-  before = ladder_with(1200.0, [
-    ("Yardstick", 900, 50),
-    ("Absent", 800, 200),
-    ("Loser", 800, 200),
-    ("Even", 800, 200),
-  ])
+  before = ladder_with(
+    [("Yardstick", 900, 50), ("Absent", 800, 200), ("Loser", 800, 200), ("Even", 800, 200)],
+    lowest_1200,
+  )
   var ladder = copy before
-  expect ladder.survey(games([("Loser", 0, 9, 0, "Yardstick"), ("Even", 9, 9, 0, "Yardstick")]))
-    == 0
+  expect ladder.survey(results_of([
+    ("Loser", 0, 9, 0, "Yardstick"),
+    ("Even", 9, 9, 0, "Yardstick"),
+  ])) == 0
   expect ["Yardstick", "Absent"].all(id => ladder.rating(id) == before.rating(id))
   expect ladder.rating("Loser").strength == 800.0 and ladder.rating("Even").strength == 1200.0
 }

@@ -1,38 +1,26 @@
 // Tests the ranking as a user of the package sees it.
 import ratings { Ladder, Period, Rating, Settings, Standing }
-
-fn ladder_of(entries: [(Str, F64, F64)], settings: Settings = Settings {}) -> Ladder<Text> {
-  var ladder = Ladder<Text>.new(settings)
-  for (name, strength, uncertainty) in entries {
-    ladder.set_rating(name, Rating { strength, uncertainty })
-  }
-
-  ladder
-}
-
-fn names(standings: [Standing<Text>]) -> List<Text> {
-  standings.map(standing => standing.contestant)
-}
+import ./helpers { ladder_with, names }
 
 test "a well-known contestant ranks above a slightly stronger guess" {
-  entries = [("Guess", 1650.0, 100.0), ("Known", 1600.0, 40.0)]
-  ranking = ladder_of(entries).ranking()
+  entries: List<(Text, F64, F64)> = [("Guess", 1650.0, 100.0), ("Known", 1600.0, 40.0)]
+  ranking = ladder_with(entries).ranking()
   expect names(ranking.established) == ["Known", "Guess"]
   expect ranking.established.map(standing => standing.cautious_strength) == [1520.0, 1450.0]
-  expect names(ladder_of(entries, Settings { caution: 0.0 }).ranking().established)
+  expect names(ladder_with(entries, Settings { caution: 0.0 }).ranking().established)
     == ["Guess", "Known"]
 }
 
 test "more caution than usual favors the well-known contestant further" {
-  entries = [("Guess", 1750.0, 100.0), ("Known", 1600.0, 40.0)]
-  expect names(ladder_of(entries).ranking().established) == ["Guess", "Known"]
-  wary = ladder_of(entries, Settings { caution: 3.0 }).ranking().established
+  entries: List<(Text, F64, F64)> = [("Guess", 1750.0, 100.0), ("Known", 1600.0, 40.0)]
+  expect names(ladder_with(entries).ranking().established) == ["Guess", "Known"]
+  wary = ladder_with(entries, Settings { caution: 3.0 }).ranking().established
   expect names(wary) == ["Known", "Guess"]
   expect wary.map(standing => standing.cautious_strength) == [1480.0, 1450.0]
 }
 
 test "anyone over the limit is provisional, however strong" {
-  ladder = ladder_of([("At", 1000.0, 110.0), ("Over", 3000.0, 110.001)])
+  ladder = ladder_with([("At", 1000.0, 110.0), ("Over", 3000.0, 110.001)])
   expect names(ladder.ranking().established) == ["At"]
     and names(ladder.ranking().provisional) == ["Over"]
   expect ladder.is_provisional("Over")
@@ -41,7 +29,7 @@ test "anyone over the limit is provisional, however strong" {
 }
 
 test "ties are in the order that the contestants joined" {
-  ladder = ladder_of([("Cy", 1500.0, 50.0), ("Ann", 1520.0, 60.0), ("Bo", 1500.0, 50.0)])
+  ladder = ladder_with([("Cy", 1500.0, 50.0), ("Ann", 1520.0, 60.0), ("Bo", 1500.0, 50.0)])
   expect names(ladder.ranking().established) == ["Cy", "Ann", "Bo"]
 }
 
@@ -54,13 +42,13 @@ test "ties stay in order in both lists of a long ranking" {
 
   ranking = ladder.ranking()
   for list in [ranking.established, ranking.provisional] {
-    ids = list.map(standing => standing.contestant)
+    ids = names(list)
     expect ids.size == 150 and ids == ids.sorted_by(id => (-(id % 3), -id))
   }
 }
 
 test "a removal moves the last of those who tie into the gap" {
-  var ladder = ladder_of(["Ann", "Bo", "Cy", "Di"].map(name => (name, 1500.0, 50.0)))
+  var ladder = ladder_with<Text>(["Ann", "Bo", "Cy", "Di"].map(name => (name, 1500.0, 50.0)))
   ladder.remove("Bo")
   expect names(ladder.ranking().established) == ["Ann", "Di", "Cy"]
 }
@@ -71,7 +59,7 @@ test "an empty ladder ranks nobody" {
 }
 
 test "a newcomer is established by playing, and provisional again after a long absence" {
-  var ladder = ladder_of([("Old", 1500.0, 30.0)]), period = Period<Text>.new()
+  var ladder = ladder_with([("Old", 1500.0, 30.0)]), period = Period<Text>.new()
   for _ in 0..5 { period.add("New", :drew_with, "Old") }
   ladder.rate(period)
   expect names(ladder.ranking().provisional) == ["New"]
@@ -89,7 +77,7 @@ test "everyone is listed once, in order, and in the right list" (
   for (id, rating) in entries { ladder.set_rating(id, rating) }
   ranking = ladder.ranking()
   everyone = ranking.established + ranking.provisional
-  expect everyone.map(standing => standing.contestant).sorted() == ladder.contestants().sorted()
+  expect names(everyone).sorted() == ladder.contestants().sorted()
   expect everyone.all(standing => standing.rating == ladder.rating(standing.contestant))
   expect everyone.all(standing => standing.cautious_strength.is_finite())
   for standing in everyone {
@@ -126,7 +114,7 @@ test "around the lowest strength, both lists are in order and ties are as they j
 
   ranking = ladder.ranking()
   for list in [ranking.established, ranking.provisional] {
-    ids = list.map(standing => standing.contestant)
+    ids = names(list)
     expect ids == ids.sorted_by(id => {
       (step, doubt) = entries[id]
       if step > 0 { (0, doubt - step, id) } else { (1, -step, id) }
@@ -140,5 +128,5 @@ test "the cases of a variant can be ranked" {
   var ladder = Ladder<Cola>.new(), period = Period<Cola>.new()
   period.add(:blue, :beat, :red)
   ladder.rate(period)
-  expect ladder.ranking().provisional.map(standing => standing.contestant) == [:blue, :red]
+  expect names(ladder.ranking().provisional) == [:blue, :red]
 }

@@ -2,92 +2,63 @@
 import json
 import random
 import ratings { Disconnected, Ladder, Period, Rating, Settings }
-
-fn ladder_with(ratings: [(Text, Int, Int)], settings: Settings = Settings {}) -> Ladder<Text> {
-  var ladder = Ladder<Text>.new(settings)
-  for (id, strength, uncertainty) in ratings {
-    ladder.set_rating(id, Rating { strength: F64(strength), uncertainty: F64(uncertainty) })
-  }
-
-  ladder
-}
-
-// Two contestants, and between them the first one's wins, losses and draws.
-type Row = (Text, Int, Int, Int, Text)
-
-fn votes(rows: [Row]) -> Period<Text> {
-  var results = Period<Text>.new()
-  for (a, wins, losses, draws, b) in rows {
-    for _ in 0..wins { results.add(a, :beat, b) }
-    for _ in 0..losses { results.add(a, :lost_to, b) }
-    for _ in 0..draws { results.add(a, :drew_with, b) }
-  }
-
-  results
-}
-
-fn is_at(ladder: Ladder<Text>, id: Text, strength: F64) -> Bool {
-  ladder.rating(id).strength.is_near(strength, 0.01)
-}
-
-fn is_rated(ladder: Ladder<Text>, id: Text, strength: F64, uncertainty: F64) -> Bool {
-  is_at(ladder, id, strength) and ladder.rating(id).uncertainty.is_near(uncertainty, 0.01)
-}
+import ./helpers { Row, is_about, is_at, ladder_with, names, results_of }
 
 test "10,000 votes establish two colas" {
-  var ladder = ladder_with([])
-  expect ladder.survey(votes([("A", 6000, 4000, 0, "B")])) == 0
-  expect is_at(ladder, "A", 1535.216) and is_at(ladder, "B", 1464.784)
+  var ladder = ladder_with<Text>([])
+  expect ladder.survey(results_of([("A", 6000, 4000, 0, "B")])) == 0
+  expect is_at(ladder.rating("A"), 1535.216) and is_at(ladder.rating("B"), 1464.784)
   expect ladder.rating("A").uncertainty == 30.0 and ladder.rating("B").uncertainty == 30.0
-  expect ladder.ranking().established.map(standing => standing.contestant) == ["A", "B"]
+  expect names(ladder.ranking().established) == ["A", "B"]
   expect ladder.win_probability("A", "B").is_near(0.599, 0.0005)
 }
 
 test "with no floor, the colas have the same strengths and are known to a few points" {
-  var ladder = ladder_with([], Settings { min_uncertainty: 0.0 })
-  expect ladder.survey(votes([("A", 6000, 4000, 0, "B")])) == 0
-  expect is_at(ladder, "A", 1535.216) and is_at(ladder, "B", 1464.784)
+  var ladder = ladder_with<Text>([], Settings { min_uncertainty: 0.0 })
+  expect ladder.survey(results_of([("A", 6000, 4000, 0, "B")])) == 0
+  expect is_at(ladder.rating("A"), 1535.216) and is_at(ladder.rating("B"), 1464.784)
   expect ["A", "B"].all(id => 1.0 <= ladder.rating(id).uncertainty <= 6.0)
 }
 
 test "ten samples in a chain are spread along it" {
-  var ladder = ladder_with([])
-  expect ladder.survey(votes(List.filled_by(9, at => ("{at + 1}", 120, 80, 0, "{at + 2}")))) == 0
+  var ladder = ladder_with<Text>([])
+  expect ladder.survey(results_of(List.filled_by(9, at => ("{at + 1}", 120, 80, 0, "{at + 2}"))))
+    == 0
   strengths = [
     1802.813, 1733.929, 1666.243, 1599.407, 1533.079,
     1466.921, 1400.593, 1333.757, 1266.071, 1197.187,
   ]
 
-  for at, strength in strengths { expect is_at(ladder, "{at + 1}", strength) }
+  for at, strength in strengths { expect is_at(ladder.rating("{at + 1}"), strength) }
 }
 
 test "yardsticks place the others, and the results between them are left out" {
   before = ladder_with([("R", 1900, 0), ("S", 1600, 50), ("P", 1700, 200), ("Z", 1400, 60)])
   var ladder = copy before
-  results = votes([
+  results = results_of([
     ("A", 100, 100, 0, "R"),
     ("A", 150, 50, 0, "B"),
     ("P", 1, 0, 0, "B"),
     ("R", 7, 2, 1, "S"),
   ])
   expect ladder.survey(results) == 10
-  expect is_at(ladder, "A", 1895.738) and is_at(ladder, "B", 1701.793)
+  expect is_at(ladder.rating("A"), 1895.738) and is_at(ladder.rating("B"), 1701.793)
   expect not ladder.is_provisional("A") and not ladder.is_provisional("B")
-  expect is_at(ladder, "P", 1787.341) and ladder.is_provisional("P")
+  expect is_at(ladder.rating("P"), 1787.341) and ladder.is_provisional("P")
   expect ["R", "S", "Z"].all(id => ladder.rating(id) == before.rating(id))
   expect ladder.contestants() == ["R", "S", "P", "Z", "A", "B"]
 }
 
 test "a newcomer is hardly better known than their yardstick" {
   var ladder = ladder_with([("Y", 1900, 100)])
-  expect ladder.survey(votes([("A", 500, 500, 0, "Y")])) == 0
-  expect is_at(ladder, "A", 1899.606) and 95.0 <= ladder.rating("A").uncertainty <= 110.0
+  expect ladder.survey(results_of([("A", 500, 500, 0, "Y")])) == 0
+  expect is_at(ladder.rating("A"), 1899.606) and 95.0 <= ladder.rating("A").uncertainty <= 110.0
   expect ladder.rating("Y") == Rating { strength: 1900.0, uncertainty: 100.0 }
 }
 
 test "a perfect record against a yardstick counts as evidence, and is ranked first" {
   var ladder = ladder_with([("R", 1500, 0)])
-  results = votes([
+  results = results_of([
     ("A", 10, 0, 0, "R"),
     ("B", 9, 1, 0, "R"),
     ("C", 7, 3, 0, "R"),
@@ -95,96 +66,98 @@ test "a perfect record against a yardstick counts as evidence, and is ranked fir
     ("E", 0, 10, 0, "R"),
   ])
   expect ladder.survey(results) == 0
-  expect ladder.ranking().provisional.map(it => it.contestant) == ["A", "B", "C", "D", "E"]
-  expect is_rated(ladder, "A", 1961.778, 187.508)
-  expect is_rated(ladder, "B", 1809.749, 142.869)
-  expect is_rated(ladder, "C", 1631.971, 111.723)
-  expect is_rated(ladder, "D", 1500.0, 115.906)
-  expect is_rated(ladder, "E", 1038.222, 187.508)
+  expect names(ladder.ranking().provisional) == ["A", "B", "C", "D", "E"]
+  expect is_about(ladder.rating("A"), 1961.778, 187.508)
+  expect is_about(ladder.rating("B"), 1809.749, 142.869)
+  expect is_about(ladder.rating("C"), 1631.971, 111.723)
+  expect is_about(ladder.rating("D"), 1500.0, 115.906)
+  expect is_about(ladder.rating("E"), 1038.222, 187.508)
 }
 
 test "a perfect record gives the best chance against the yardstick" {
   var ladder = ladder_with([("R", 1500, 0)])
-  results = votes([("A", 100, 0, 0, "R"), ("B", 99, 1, 0, "R"), ("C", 98, 2, 0, "R")])
+  results = results_of([("A", 100, 0, 0, "R"), ("B", 99, 1, 0, "R"), ("C", 98, 2, 0, "R")])
   expect ladder.survey(results) == 0
   for (id, chance) in [("A", 0.983), ("B", 0.975), ("C", 0.966)] {
     expect ladder.win_probability(id, "R").is_near(chance, 0.001)
   }
 
-  expect is_rated(ladder, "A", 2280.446, 150.021)
-  expect is_rated(ladder, "B", 2179.352, 117.895)
-  expect is_rated(ladder, "C", 2111.927, 99.767) and not ladder.is_provisional("C")
+  expect is_about(ladder.rating("A"), 2280.446, 150.021)
+  expect is_about(ladder.rating("B"), 2179.352, 117.895)
+  expect is_about(ladder.rating("C"), 2111.927, 99.767) and not ladder.is_provisional("C")
 }
 
 test "a late entry that beats each of five yardsticks is ranked first" {
-  var ladder = ladder_with(List.filled_by(5, at => ("{at}", 1400 + 100 * at, 50)))
-  rows: List<Row> = [("A", 5), ("B", 4), ("C", 3)].flat_map(((id, wins)) => {
+  var ladder = ladder_with(List.filled_by(5, at => ("{at}", F64(1400 + 100 * at), 50.0)))
+  rows: List<Row<Text>> = [("A", 5), ("B", 4), ("C", 3)].flat_map(((id, wins)) => {
     List.filled_by(5, at => (id, Int(at < wins), Int(at >= wins), 0, "{at}"))
   })
 
-  expect ladder.survey(votes(rows)) == 0
-  expect ladder.ranking().provisional.map(it => it.contestant) == ["A", "B", "C"]
-  expect is_rated(ladder, "A", 1966.935, 197.025)
-  expect is_rated(ladder, "B", 1787.204, 163.539)
-  expect is_rated(ladder, "C", 1647.209, 152.890)
+  expect ladder.survey(results_of(rows)) == 0
+  expect names(ladder.ranking().provisional) == ["A", "B", "C"]
+  expect is_about(ladder.rating("A"), 1966.935, 197.025)
+  expect is_about(ladder.rating("B"), 1787.204, 163.539)
+  expect is_about(ladder.rating("C"), 1647.209, 152.890)
 }
 
 test "votes against a yardstick establish provisional members, whatever their record" {
   var ladder = ladder_with([("R", 1500, 0), ("A", 1600, 115), ("B", 1600, 115)])
-  expect ladder.survey(votes([("A", 10, 0, 0, "R"), ("B", 9, 1, 0, "R")])) == 0
+  expect ladder.survey(results_of([("A", 10, 0, 0, "R"), ("B", 9, 1, 0, "R")])) == 0
   expect ladder.ranking().provisional.is_empty()
-  expect is_rated(ladder, "A", 1747.578, 88.597) and is_rated(ladder, "B", 1703.773, 85.934)
+  expect is_about(ladder.rating("A"), 1747.578, 88.597)
+    and is_about(ladder.rating("B"), 1703.773, 85.934)
 }
 
 test "a late entry's rating doesn't depend on how far someone else in the survey moves" {
-  var ladder = ladder_with([("R", 1500, 0), ("Z", 10_000_000_000_000_000, 1_000_000)])
-  expect ladder.survey(votes([("A", 10, 0, 0, "R"), ("Z", 0, 1_000_000, 0, "R")])) == 0
-  expect is_rated(ladder, "A", 1961.778, 187.508)
+  var ladder = ladder_with([("R", 1500, 0), ("Z", 1e16, 1_000_000)])
+  expect ladder.survey(results_of([("A", 10, 0, 0, "R"), ("Z", 0, 1_000_000, 0, "R")])) == 0
+  expect is_about(ladder.rating("A"), 1961.778, 187.508)
 }
 
 // So wide an uncertainty changes hundreds of times as fast as the strength does.
 test "nor does the uncertainty of one who began at ± 1,000,000" {
-  var alone = ladder_with([("R", 0, 0), ("A", 0, 1_000_000), ("Z", 100_000_000_000_000, 1_000_000)])
+  var alone = ladder_with([("R", 0, 0), ("A", 0, 1_000_000), ("Z", 1e14, 1_000_000)])
   var together = copy alone
-  expect alone.survey(votes([("A", 0, 1, 0, "R")])) == 0
-  expect together.survey(votes([("A", 0, 1, 0, "R"), ("Z", 0, 17_610, 0, "R")])) == 0
-  expect is_rated(together, "A", alone.rating("A").strength, alone.rating("A").uncertainty)
+  expect alone.survey(results_of([("A", 0, 1, 0, "R")])) == 0
+  expect together.survey(results_of([("A", 0, 1, 0, "R"), ("Z", 0, 17_610, 0, "R")])) == 0
+  expect is_about(together.rating("A"), alone.rating("A").strength, alone.rating("A").uncertainty)
 }
 
 // This is a limit that README.md gives.
 test "two with perfect records against a yardstick stay as uncertain as they began if they met" {
   var ladder = ladder_with([("R", 1500, 0)])
-  rows: List<Row> = [("A", 10, 0, 0, "R"), ("B", 10, 0, 0, "R"), ("C", 10, 0, 0, "R")]
-  expect ladder.survey(votes(rows + [("A", 0, 0, 1, "B")])) == 0
-  expect is_rated(ladder, "A", 1961.778, 350.0) and is_rated(ladder, "B", 1961.778, 350.0)
-  expect is_rated(ladder, "C", 1961.778, 187.508)
+  rows: List<Row<Text>> = [("A", 10, 0, 0, "R"), ("B", 10, 0, 0, "R"), ("C", 10, 0, 0, "R")]
+  expect ladder.survey(results_of(rows + [("A", 0, 0, 1, "B")])) == 0
+  expect is_about(ladder.rating("A"), 1961.778, 350.0)
+    and is_about(ladder.rating("B"), 1961.778, 350.0)
+  expect is_about(ladder.rating("C"), 1961.778, 187.508)
 
-  expect ladder.survey(votes([("D", 4, 4, 0, "R")])) == 0
-  expect ladder.ranking().provisional.map(it => it.contestant) == ["C", "D", "A", "B"]
+  expect ladder.survey(results_of([("D", 4, 4, 0, "R")])) == 0
+  expect names(ladder.ranking().provisional) == ["C", "D", "A", "B"]
 }
 
 test "votes between two newcomers don't make up for one result against a yardstick" {
   var ladder = ladder_with([("R", 1500, 0)])
-  expect ladder.survey(votes([("A", 500, 500, 0, "B"), ("A", 0, 0, 1, "R")])) == 0
-  expect ["A", "B"].all(id => is_at(ladder, id, 1500.0) and ladder.is_provisional(id))
+  expect ladder.survey(results_of([("A", 500, 500, 0, "B"), ("A", 0, 0, 1, "R")])) == 0
+  expect ["A", "B"].all(id => is_at(ladder.rating(id), 1500.0) and ladder.is_provisional(id))
 }
 
 test "nor does a crowd of newcomers, or another who knows the yardstick well" {
   var ladder = ladder_with([("R", 1500, 0)])
-  crowd: List<Row> = List.filled_by(200, at => ("A", 50, 50, 0, "{at}"))
-  expect ladder.survey(votes(crowd + [("A", 0, 0, 1, "R"), ("B", 500, 500, 0, "R")])) == 0
-  expect ladder.ranking().established.map(standing => standing.contestant) == ["R", "B"]
+  crowd: List<Row<Text>> = List.filled_by(200, at => ("A", 50, 50, 0, "{at}"))
+  expect ladder.survey(results_of(crowd + [("A", 0, 0, 1, "R"), ("B", 500, 500, 0, "R")])) == 0
+  expect names(ladder.ranking().established) == ["R", "B"]
 }
 
 test "a crowd of newcomers is hardly better known than the yardstick that they all met" {
   var ladder = ladder_with([("Y", 1900, 100)])
   ring = List.filled_by(50, at => ("{at}", 200, 200, 0, "{(at + 1) % 50}"))
-  expect ladder.survey(votes(ring + List.filled_by(50, at => ("{at}", 50, 50, 0, "Y")))) == 0
+  expect ladder.survey(results_of(ring + List.filled_by(50, at => ("{at}", 50, 50, 0, "Y")))) == 0
   expect ladder.contestants().all(id => 95.0 <= ladder.rating(id).uncertainty <= 110.0)
 }
 
 test "newcomers with the same points in a round robin tie, in either order" {
-  rows: List<Row> = [
+  rows: List<Row<Text>> = [
     ("A", 1, 0, 0, "B"),
     ("A", 0, 0, 1, "C"),
     ("A", 0, 0, 1, "D"),
@@ -193,20 +166,21 @@ test "newcomers with the same points in a round robin tie, in either order" {
     ("C", 0, 0, 1, "D"),
   ]
 
-  var ladder = ladder_with([]), backward = ladder_with([])
-  expect ladder.survey(votes(rows)) == 0 and backward.survey(votes(rows.reversed())) == 0
-  expect ladder.rating("A") == ladder.rating("B") and is_at(ladder, "A", 1572.898)
-  expect ladder.rating("C") == ladder.rating("D") and is_at(ladder, "C", 1427.102)
+  var ladder = ladder_with<Text>([]), backward = ladder_with<Text>([])
+  expect ladder.survey(results_of(rows)) == 0 and backward.survey(results_of(rows.reversed())) == 0
+  expect ladder.rating("A") == ladder.rating("B") and is_at(ladder.rating("A"), 1572.898)
+  expect ladder.rating("C") == ladder.rating("D") and is_at(ladder.rating("C"), 1427.102)
   expect ladder.ranking().provisional.size == 4
   expect ladder.contestants().all(id => backward.rating(id) == ladder.rating(id))
 }
 
 test "two camps of newcomers get their odds at once" {
-  var ladder = ladder_with([])
+  var ladder = ladder_with<Text>([])
   rows = List.filled_by(400, at => ("first {at / 20}", 150, 50, 0, "second {at % 20}"))
-  expect ladder.survey(votes(rows)) == 0
+  expect ladder.survey(results_of(rows)) == 0
   for at in 0..20 {
-    expect is_at(ladder, "first {at}", 1595.409) and is_at(ladder, "second {at}", 1404.591)
+    expect is_at(ladder.rating("first {at}"), 1595.409)
+      and is_at(ladder.rating("second {at}"), 1404.591)
     expect 0.74 <= ladder.win_probability("first {at}", "second {at}") <= 0.76
   }
 }
@@ -232,9 +206,9 @@ test "the uncertainties of 200 photos after 6,000 votes are small and honest" {
 }
 
 // The groups that a survey is refused with. It also checks that the ladder is left as it was.
-fn refused_groups(before: Ladder<Text>, rows: [Row]) -> List<List<Text>> {
+fn refused_groups(before: Ladder<Text>, rows: [Row<Text>]) -> List<List<Text>> {
   var ladder = copy before
-  results = votes(rows)
+  results = results_of(rows)
   _ = ladder.survey(results) catch refusal {
     expect json.encode(ladder) == json.encode(before)
     return refusal.groups
@@ -243,10 +217,10 @@ fn refused_groups(before: Ladder<Text>, rows: [Row]) -> List<List<Text>> {
   panic("the survey was accepted")
 }
 
-const two_groups: List<Row> = [("A", 1, 0, 0, "B"), ("C", 1, 0, 0, "D"), ("E", 1, 0, 0, "A")]
+const two_groups: List<Row<Text>> = [("A", 1, 0, 0, "B"), ("C", 1, 0, 0, "D"), ("E", 1, 0, 0, "A")]
 
 test "if nobody is established, a survey with two groups is refused with both" {
-  ladder = each(ladder_with([]), ladder_with([("C", 1500, 111), ("Z", 1500, 200)]))
+  ladder = each(ladder_with<Text>([]), ladder_with([("C", 1500, 111), ("Z", 1500, 200)]))
   expect refused_groups(ladder, two_groups) == [["A", "B", "E"], ["C", "D"]]
 }
 
@@ -261,7 +235,7 @@ test "a group needs a yardstick even if nobody in the survey is established" {
 
 // Twenty members, whom a break has left just provisional.
 fn after_a_break() -> Ladder<Text> {
-  var ladder = ladder_with(List.filled_by(20, at => ("member {at}", 1300 + 20 * at, 60)))
+  var ladder = ladder_with(List.filled_by(20, at => ("member {at}", F64(1300 + 20 * at), 60.0)))
   ladder.skip(22)
   ladder
 }
@@ -270,28 +244,30 @@ test "after a break, two strangers are refused, and the members can still be sur
   var ladder = after_a_break()
   expect ladder.contestants().all(id => ladder.rating(id).uncertainty.is_near(111.355, 0.01))
   expect refused_groups(ladder, [("X", 120, 80, 0, "Y")]) == [["X", "Y"]]
-  expect ladder.survey(votes(List.filled_by(19, at => ("member {at}", 4, 6, 0, "member {at + 1}"))))
-    == 0
+  expect ladder.survey(
+    results_of(List.filled_by(19, at => ("member {at}", 4, 6, 0, "member {at + 1}")))
+  ) == 0
 }
 
 test "after a break, strangers are accepted if one of them met a member" {
   var ladder = after_a_break()
-  expect ladder.survey(votes([("X", 120, 80, 0, "Y"), ("X", 10, 10, 0, "member 0")])) == 0
-  expect is_at(ladder, "X", 1354.303) and is_at(ladder, "Y", 1284.969)
-  expect is_at(ladder, "member 0", 1336.514)
+  expect ladder.survey(results_of([("X", 120, 80, 0, "Y"), ("X", 10, 10, 0, "member 0")])) == 0
+  expect is_at(ladder.rating("X"), 1354.303) and is_at(ladder.rating("Y"), 1284.969)
+  expect is_at(ladder.rating("member 0"), 1336.514)
 }
 
 test "a draw joins two groups, and so does a yardstick in each" {
-  var joined = ladder_with([]), anchored = ladder_with([("B", 1500, 50), ("C", 1500, 50)])
-  expect joined.survey(votes(two_groups + [("D", 0, 0, 1, "E")])) == 0
-  expect anchored.survey(votes(two_groups)) == 0
+  var joined = ladder_with<Text>([]), anchored = ladder_with([("B", 1500, 50), ("C", 1500, 50)])
+  expect joined.survey(results_of(two_groups + [("D", 0, 0, 1, "E")])) == 0
+  expect anchored.survey(results_of(two_groups)) == 0
   expect joined.contestants().size == 5 and anchored.contestants().size == 5
 }
 
 test "an empty survey is accepted, and changes nothing" {
-  before = each(ladder_with([]), ladder_with([("Z", 1500, 50), ("P", 1700, 200)]), after_a_break())
+  before =
+    each(ladder_with<Text>([]), ladder_with([("Z", 1500, 50), ("P", 1700, 200)]), after_a_break())
   var ladder = copy before
-  expect ladder.survey(votes([])) == 0
+  expect ladder.survey(Period<Text>.new()) == 0
   expect json.encode(ladder) == json.encode(before)
 }
 
@@ -306,12 +282,12 @@ test "a refusal says what the survey lacks, even if nobody is established" {
 }
 
 test "a survey's ratings are ordinary ones, and later votes among the established need a period" {
-  var ladder = ladder_with([])
-  expect ladder.survey(votes([("A", 6000, 4000, 0, "B")])) == 0
-  var by_hand = ladder_with([])
+  var ladder = ladder_with<Text>([])
+  expect ladder.survey(results_of([("A", 6000, 4000, 0, "B")])) == 0
+  var by_hand = ladder_with<Text>([])
   for id in ["A", "B"] { by_hand.set_rating(id, ladder.rating(id)) }
 
-  later = votes([("B", 3, 0, 0, "A")])
+  later = results_of([("B", 3, 0, 0, "A")])
   expect ladder.survey(later) == 3 and json.encode(ladder) == json.encode(by_hand)
 
   ladder = json.decode<Ladder<Text>>(json.encode(ladder))
@@ -321,23 +297,24 @@ test "a survey's ratings are ordinary ones, and later votes among the establishe
 }
 
 test "the taste test in README.md gives the ranking that it shows" {
-  var ladder = ladder_with([])
-  expect ladder.survey(votes([("Cola", 120, 80, 0, "Lime"), ("Lime", 150, 50, 0, "Root")])) == 0
+  var ladder = ladder_with<Text>([])
+  expect ladder.survey(results_of([("Cola", 120, 80, 0, "Lime"), ("Lime", 150, 50, 0, "Root")]))
+    == 0
   expect ladder.ranking().established.map(it => "{it.contestant} {it.rating.strength.to_fixed(0)}")
     == ["Cola 1610", "Lime 1540", "Root 1350"]
 }
 
 // These two are limits that README.md gives.
 test "a sample that wins every vote stays provisional, since nothing says how far ahead it is" {
-  var ladder = ladder_with([])
-  expect ladder.survey(votes([("A", 10_000, 0, 0, "B"), ("B", 500, 500, 0, "C")])) == 0
-  expect ladder.ranking().provisional.map(standing => standing.contestant) == ["A"]
+  var ladder = ladder_with<Text>([])
+  expect ladder.survey(results_of([("A", 10_000, 0, 0, "B"), ("B", 500, 500, 0, "C")])) == 0
+  expect names(ladder.ranking().provisional) == ["A"]
   expect ladder.win_probability("A", "B") > 0.99
 }
 
 test "two busy pairs that one vote joins are all established" {
-  var ladder = ladder_with([])
-  rows: List<Row> = [("A", 500, 500, 0, "B"), ("C", 500, 500, 0, "D"), ("B", 1, 0, 0, "C")]
-  expect ladder.survey(votes(rows)) == 0
+  var ladder = ladder_with<Text>([])
+  rows: List<Row<Text>> = [("A", 500, 500, 0, "B"), ("C", 500, 500, 0, "D"), ("B", 1, 0, 0, "C")]
+  expect ladder.survey(results_of(rows)) == 0
   expect ladder.contestants().all(id => ladder.rating(id).uncertainty == 30.0)
 }

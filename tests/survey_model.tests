@@ -3,6 +3,7 @@
 import json
 import random
 import ratings { Disconnected, Ladder, Outcome, Period, Rating, Settings }
+import ./helpers { names, period_of }
 
 type Player = ann | bo | cy | di | ed | flo
 type Game = (Player, Outcome, Player)
@@ -14,12 +15,6 @@ fn games_of(offered: [(Game, u8)]) -> List<Game> {
   offered
     .filter(((game, _)) => game.0 != game.2)
     .flat_map(((game, n)) => List.filled(Int(n) + 1, game))
-}
-
-fn period_of(games: [Game]) -> Period<Player> {
-  var period = Period<Player>.new()
-  for (first, outcome, second) in games { period.add(first, outcome, second) }
-  period
 }
 
 // A player's opponent and score in each of their games.
@@ -241,7 +236,7 @@ test "nobody joins a ladder by a survey unless a chain of results ties them to s
 // Those whom a refusal's message tells its first group to meet, going only by its words.
 fn advised_opponents(refusal: Disconnected<Player>, ladder: Ladder<Player>) -> List<Player> {
   message = "{refusal}"
-  established = ladder.ranking().established.map(it => it.contestant)
+  established = names(ladder.ranking().established)
   if message.contains("anyone established") and not established.is_empty() { return established }
   if message.contains("each other") { return refusal.groups[1] }
   if message.contains("anyone on the ladder") { return ladder.contestants() }

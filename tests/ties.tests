@@ -1,10 +1,11 @@
 // Tests that contestants who finish level get the very same rating, so that rounding ranks nobody.
 import random
 import ratings { Ladder, Outcome, Period, Rating }
+import ./helpers { names }
 
 fn ranked<Id: Key + Copy + Owned>(ladder: Ladder<Id>) -> List<Id> {
   ranking = ladder.ranking()
-  (ranking.established + ranking.provisional).map(standing => standing.contestant)
+  names(ranking.established + ranking.provisional)
 }
 
 test "newcomers who finish level in a round robin tie" {
