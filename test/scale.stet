@@ -2,6 +2,7 @@
 // It takes the number of players and the number of games in a period, which are optional.
 import random
 import ratings { Ladder, Period, Settings }
+import ./simulated { covers, simulated_outcome }
 
 const periods = 10
 
@@ -18,8 +19,7 @@ fn simulated_period(strengths: [F64], games: Size, edit rng: random.Rng) -> Peri
   for _ in 0..games {
     first = rng.below(strengths.size)
     second = (first + 1 + rng.below(strengths.size - 1)) % strengths.size
-    chance = 1.0 / (1.0 + F64(10).pow((strengths[second] - strengths[first]) / 400.0))
-    period.add(first, if rng.float() < chance { :beat } else { :lost_to }, second)
+    period.add(first, simulated_outcome(strengths[first], strengths[second], edit rng), second)
   }
 
   period
@@ -41,9 +41,8 @@ fn main() {
   var total_error = 0.0, covered = 0
   for player, strength in strengths {
     rating = ladder.rating(player)
-    error = (rating.strength - strength).abs()
-    total_error += error
-    if error <= 2.0 * rating.uncertainty { covered += 1 }
+    total_error += (rating.strength - strength).abs()
+    if covers(rating, strength) { covered += 1 }
   }
 
   mean_error = total_error / F64(players)

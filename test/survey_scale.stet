@@ -2,6 +2,7 @@
 // that the strengths are the likeliest ones, and that a strong batch's uncertainties are honest.
 import random
 import ratings { Ladder, Period, Rating }
+import ./simulated { covers, simulated_outcome, true_chance }
 
 const photos = 20_000
 const votes = 1_000_000
@@ -23,10 +24,6 @@ fn pair_for(shape: Shape, vote: Int, edit rng: random.Rng) -> (Int, Int) {
   }
 }
 
-fn chance(strength: F64, opponent: F64) -> F64 {
-  1.0 / (1.0 + F64(10).pow((opponent - strength) / 400.0))
-}
-
 // Each vote is a winner and a loser.
 fn simulated_votes(shape: Shape) -> List<(Int, Int)> {
   var rng = random.new(1)
@@ -34,8 +31,8 @@ fn simulated_votes(shape: Shape) -> List<(Int, Int)> {
   List.filled_by(votes, vote => {
     (a, b) = pair_for(shape, vote, edit rng)
     is_unanimous = shape == :unanimous or shape == :unanimous_chain
-    has_won = if is_unanimous { a < b } else { rng.chance(chance(truths[a], truths[b])) }
-    if has_won { (a, b) } else { (b, a) }
+    if is_unanimous { return (min(a, b), max(a, b)) }
+    if simulated_outcome(truths[a], truths[b], edit rng) == :beat { (a, b) } else { (b, a) }
   })
 }
 
@@ -44,7 +41,7 @@ fn most_error(ladder: Ladder<Text>, results: [(Int, Int)]) -> F64 {
   strengths = List.filled_by(photos, photo => ladder.rating("photo {photo}").strength)
   var pulls = strengths.map(strength => 1500.0 - strength)
   for (winner, loser) in results {
-    pull = 350.0 * 350.0 * F64(10).ln() / 400.0 * chance(strengths[loser], strengths[winner])
+    pull = 350.0 * 350.0 * F64(10).ln() / 400.0 * true_chance(strengths[loser], strengths[winner])
     pulls[winner] += pull
     pulls[loser] -= pull
   }
@@ -60,7 +57,7 @@ fn place_strong_batch() {
   for vote in 0..votes {
     (a, other) = pair_for(:at_random, vote, edit rng)
     b = if vote % 50 == 0 { photos } else { other }
-    survey.add(a, if rng.chance(chance(truths[a], truths[b])) { :beat } else { :lost_to }, b)
+    survey.add(a, simulated_outcome(truths[a], truths[b], edit rng), b)
   }
 
   start = Clock.monotonic()
@@ -69,7 +66,7 @@ fn place_strong_batch() {
 
   covered = List
     .filled_by(photos, photo => (ladder.rating(photo), truths[photo]))
-    .count(((rating, truth)) => (rating.strength - truth).abs() <= 2.0 * rating.uncertainty)
+    .count(((rating, truth)) => covers(rating, truth))
   Console.print("a strong batch took {took}, and {covered} are within two uncertainties")
   if took >= 30s { fail Unmet { what: "the time" } }
   if covered < photos * 9 / 10 { fail Unmet { what: "the uncertainties" } }

@@ -2,6 +2,7 @@
 // yardsticks.
 import random
 import ratings { Ladder, Period, Rating }
+import ../test/simulated { covers, simulated_outcome }
 import ./helpers { Row, is_about, is_at, ladder_with, results_of }
 
 const yardstick = -1
@@ -15,10 +16,6 @@ fn even_votes(compared: Int) -> List<Row<Int>> {
 
   for a in 0..compared { rows.push((a, 1, 1, 0, yardstick)) }
   rows
-}
-
-fn covers(rating: Rating, truth: F64) -> Bool {
-  (rating.strength - truth).abs() <= 2.0 * rating.uncertainty
 }
 
 test "a batch that's held far from its yardstick's level stays provisional" {
@@ -101,8 +98,7 @@ test "the uncertainties of 200 entries are honest, at the newcomers' level or 30
   for vote in 0..6200 {
     a = rng.below(200)
     b = if vote < 6000 { (a + 1 + rng.below(199)) % 200 } else { 200 + rng.below(10) }
-    chance = 1.0 / (1.0 + F64(10).pow((truths[b] - truths[a]) / 400.0))
-    votes.add(a, if rng.chance(chance) { :beat } else { :lost_to }, b)
+    votes.add(a, simulated_outcome(truths[a], truths[b], edit rng), b)
   }
 
   expect ladder.survey(votes) == 0

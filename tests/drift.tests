@@ -2,6 +2,7 @@
 // README.md quotes the leagues' figures, so change them together.
 import random
 import ratings { Ladder, Outcome, Period, Rating, Settings }
+import ../test/simulated { covers, simulated_outcome }
 import ./helpers { is_about }
 
 // Sets the ratings of A, B and C, and rates a period in which A beats B.
@@ -71,8 +72,7 @@ fn play_round(edit period: Period<Int>, strengths: [F64], edit rng: random.Rng) 
   rng.shuffle(edit order)
   for at in 0..players by 2 {
     (first, second) = (order[at], order[at + 1])
-    chance = 1.0 / (1.0 + F64(10).pow((strengths[second] - strengths[first]) / 400.0))
-    period.add(first, if rng.chance(chance) { :beat } else { :lost_to }, second)
+    period.add(first, simulated_outcome(strengths[first], strengths[second], edit rng), second)
   }
 }
 
@@ -91,7 +91,7 @@ fn accuracy_after_a_year(settings: Settings, games: Int) -> Accuracy {
   for player, strength in strengths {
     rating = ladder.rating(player)
     squared_errors += (rating.strength - strength).powi(2)
-    if (rating.strength - strength).abs() <= 2.0 * rating.uncertainty { covered += 1 }
+    if covers(rating, strength) { covered += 1 }
   }
 
   Accuracy { error: (squared_errors / F64(players)).sqrt(), covered: F64(covered) / F64(players) }

@@ -2,6 +2,7 @@
 import json
 import random
 import ratings { Disconnected, Ladder, Period, Rating, Settings }
+import ../test/simulated { covers, simulated_outcome }
 import ./helpers { Row, is_about, is_at, ladder_with, names, results_of }
 
 test "10,000 votes establish two colas" {
@@ -191,8 +192,7 @@ test "the uncertainties of 200 photos after 6,000 votes are small and honest" {
   for _ in 0..6000 {
     a = rng.below(200)
     b = (a + 1 + rng.below(199)) % 200
-    chance = 1.0 / (1.0 + F64(10).pow((truths[b] - truths[a]) / 400.0))
-    results.add(a, if rng.chance(chance) { :beat } else { :lost_to }, b)
+    results.add(a, simulated_outcome(truths[a], truths[b], edit rng), b)
   }
 
   expect ladder.survey(results) == 0
@@ -200,9 +200,7 @@ test "the uncertainties of 200 photos after 6,000 votes are small and honest" {
   expect found.sum(((rating, _)) => rating.uncertainty) / 200.0 < 65.0
 
   offset = found.sum(((rating, truth)) => rating.strength - truth) / 200.0
-  expect found.count(
-    ((rating, truth)) => (rating.strength - offset - truth).abs() <= 2.0 * rating.uncertainty
-  ) >= 180
+  expect found.count(((rating, truth)) => covers(rating, truth + offset)) >= 180
 }
 
 // The groups that a survey is refused with. It also checks that the ladder is left as it was.
