@@ -3,20 +3,7 @@
 import random
 import ratings { Ladder, Period, Rating }
 import ../test/simulated { covers, simulated_outcome }
-import ./helpers { Row, is_about, is_at, ladder_with, results_of }
-
-const yardstick = -1
-
-// Each pair among 200 wins one vote each, and the first few also go 1-1 against the yardstick.
-fn even_votes(compared: Int) -> List<Row<Int>> {
-  var rows = List<Row<Int>>()
-  for a in 0..200 {
-    for b in 0..a { rows.push((a, 1, 1, 0, b)) }
-  }
-
-  for a in 0..compared { rows.push((a, 1, 1, 0, yardstick)) }
-  rows
-}
+import ./helpers { Row, even_votes, is_at, ladder_with, results_of, yardstick }
 
 test "a batch that's held far from its yardstick's level stays provisional" {
   (compared, theirs, others) = each((20, 1554.705, 1553.390), (100, 1690.541, 1689.607))
@@ -63,27 +50,6 @@ test "a batch whose many votes against the yardstick all go through one member c
   votes = results_of(even_votes(0) + [(0, 1000, 1000, 0, yardstick)])
   expect ladder.survey(votes) == 0
   expect (ladder.rating(1).strength.round(), ladder.rating(1).uncertainty.round()) == (1748.0, 31.0)
-}
-
-test "a lone newcomer is established far from where they started" {
-  var ladder = ladder_with([(yardstick, 1900, 0)])
-  expect ladder.survey(results_of([(0, 10, 10, 0, yardstick)])) == 0
-  expect is_at(ladder.rating(0), 1881.200) and not ladder.is_provisional(0)
-}
-
-test "those who met only the yardstick aren't held with a batch in the same survey" {
-  var ladder = ladder_with([(yardstick, 1900, 0)])
-  votes = results_of(even_votes(20) + [(200, 10, 10, 0, yardstick), (201, 10, 0, 0, yardstick)])
-  expect ladder.survey(votes) == 0
-  for id in 0..200 {
-    expect is_at(ladder.rating(id), if id < 20 { 1554.705 } else { 1553.390 })
-    expect ladder.rating(id).uncertainty == 350.0 and ladder.is_provisional(id)
-  }
-
-  (even, perfect) = (ladder.rating(200), ladder.rating(201))
-  expect is_about(even, 1881.200, 75.949)
-  expect not ladder.is_provisional(200)
-  expect is_about(perfect, 2265.720, 157.645)
 }
 
 test "the uncertainties of 200 entries are honest, at the newcomers' level or 300 above it" {

@@ -28,6 +28,20 @@ pub fn results_of<Id: Key + Copy + Owned>(rows: [Row<Id>]) -> Period<Id> {
   results
 }
 
+// The id of the yardstick that a batch meets.
+pub const yardstick = -1
+
+// Each pair among 200 wins one vote each, and the first few also go 1-1 against the yardstick.
+pub fn even_votes(compared: Int) -> List<Row<Int>> {
+  var rows = List<Row<Int>>()
+  for a in 0..200 {
+    for b in 0..a { rows.push((a, 1, 1, 0, b)) }
+  }
+
+  for a in 0..compared { rows.push((a, 1, 1, 0, yardstick)) }
+  rows
+}
+
 // Adds the games in their order. A generated one may be against oneself, and is left out.
 pub fn period_of<Id: Key + Copy + Owned>(games: [(Id, Outcome, Id)]) -> Period<Id> {
   var period = Period<Id>.new()

@@ -1,7 +1,115 @@
 // Tests surveys that place late entries among known ones, where an entry meets only yardsticks.
 import random
 import ratings { Ladder, Outcome, Period, Rating, Strength }
-import ./helpers { ladder_with, names }
+import ./helpers { Row, even_votes, is_about, is_at, ladder_with, names, results_of, yardstick }
+
+test "a newcomer is hardly better known than their yardstick" {
+  var ladder = ladder_with([("Y", 1900, 100)])
+  expect ladder.survey(results_of([("A", 500, 500, 0, "Y")])) == 0
+  expect is_at(ladder.rating("A"), 1899.606) and 95.0 <= ladder.rating("A").uncertainty <= 110.0
+  expect ladder.rating("Y") == Rating { strength: 1900.0, uncertainty: 100.0 }
+}
+
+test "a lone newcomer is established far from where they started" {
+  var ladder = ladder_with([(yardstick, 1900, 0)])
+  expect ladder.survey(results_of([(0, 10, 10, 0, yardstick)])) == 0
+  expect is_at(ladder.rating(0), 1881.200) and not ladder.is_provisional(0)
+}
+
+test "a perfect record against a yardstick counts as evidence, and is ranked first" {
+  var ladder = ladder_with([("R", 1500, 0)])
+  results = results_of([
+    ("A", 10, 0, 0, "R"),
+    ("B", 9, 1, 0, "R"),
+    ("C", 7, 3, 0, "R"),
+    ("D", 4, 4, 0, "R"),
+    ("E", 0, 10, 0, "R"),
+  ])
+  expect ladder.survey(results) == 0
+  expect names(ladder.ranking().provisional) == ["A", "B", "C", "D", "E"]
+  expect is_about(ladder.rating("A"), 1961.778, 187.508)
+  expect is_about(ladder.rating("B"), 1809.749, 142.869)
+  expect is_about(ladder.rating("C"), 1631.971, 111.723)
+  expect is_about(ladder.rating("D"), 1500.0, 115.906)
+  expect is_about(ladder.rating("E"), 1038.222, 187.508)
+}
+
+test "a perfect record gives the best chance against the yardstick" {
+  var ladder = ladder_with([("R", 1500, 0)])
+  results = results_of([("A", 100, 0, 0, "R"), ("B", 99, 1, 0, "R"), ("C", 98, 2, 0, "R")])
+  expect ladder.survey(results) == 0
+  for (id, chance) in [("A", 0.983), ("B", 0.975), ("C", 0.966)] {
+    expect ladder.win_probability(id, "R").is_near(chance, 0.001)
+  }
+
+  expect is_about(ladder.rating("A"), 2280.446, 150.021)
+  expect is_about(ladder.rating("B"), 2179.352, 117.895)
+  expect is_about(ladder.rating("C"), 2111.927, 99.767) and not ladder.is_provisional("C")
+}
+
+test "a late entry that beats each of five yardsticks is ranked first" {
+  var ladder = ladder_with(List.filled_by(5, at => ("{at}", F64(1400 + 100 * at), 50.0)))
+  rows: List<Row<Text>> = [("A", 5), ("B", 4), ("C", 3)].flat_map(((id, wins)) => {
+    List.filled_by(5, at => (id, Int(at < wins), Int(at >= wins), 0, "{at}"))
+  })
+
+  expect ladder.survey(results_of(rows)) == 0
+  expect names(ladder.ranking().provisional) == ["A", "B", "C"]
+  expect is_about(ladder.rating("A"), 1966.935, 197.025)
+  expect is_about(ladder.rating("B"), 1787.204, 163.539)
+  expect is_about(ladder.rating("C"), 1647.209, 152.890)
+}
+
+test "votes against a yardstick establish provisional members, whatever their record" {
+  var ladder = ladder_with([("R", 1500, 0), ("A", 1600, 115), ("B", 1600, 115)])
+  expect ladder.survey(results_of([("A", 10, 0, 0, "R"), ("B", 9, 1, 0, "R")])) == 0
+  expect ladder.ranking().provisional.is_empty()
+  expect is_about(ladder.rating("A"), 1747.578, 88.597)
+    and is_about(ladder.rating("B"), 1703.773, 85.934)
+}
+
+// This is a limit that README.md gives.
+test "two with perfect records against a yardstick stay as uncertain as they began if they met" {
+  var ladder = ladder_with([("R", 1500, 0)])
+  rows: List<Row<Text>> = [("A", 10, 0, 0, "R"), ("B", 10, 0, 0, "R"), ("C", 10, 0, 0, "R")]
+  expect ladder.survey(results_of(rows + [("A", 0, 0, 1, "B")])) == 0
+  expect is_about(ladder.rating("A"), 1961.778, 350.0)
+    and is_about(ladder.rating("B"), 1961.778, 350.0)
+  expect is_about(ladder.rating("C"), 1961.778, 187.508)
+
+  expect ladder.survey(results_of([("D", 4, 4, 0, "R")])) == 0
+  expect names(ladder.ranking().provisional) == ["C", "D", "A", "B"]
+}
+
+test "those who met only the yardstick aren't held with a batch in the same survey" {
+  var ladder = ladder_with([(yardstick, 1900, 0)])
+  votes = results_of(even_votes(20) + [(200, 10, 10, 0, yardstick), (201, 10, 0, 0, yardstick)])
+  expect ladder.survey(votes) == 0
+  for id in 0..200 {
+    expect is_at(ladder.rating(id), if id < 20 { 1554.705 } else { 1553.390 })
+    expect ladder.rating(id).uncertainty == 350.0 and ladder.is_provisional(id)
+  }
+
+  (even, perfect) = (ladder.rating(200), ladder.rating(201))
+  expect is_about(even, 1881.200, 75.949)
+  expect not ladder.is_provisional(200)
+  expect is_about(perfect, 2265.720, 157.645)
+}
+
+test "a late entry's rating doesn't depend on how far someone else in the survey moves" {
+  var ladder = ladder_with([("R", 1500, 0), ("Z", 1e16, 1_000_000)])
+  expect ladder.survey(results_of([("A", 10, 0, 0, "R"), ("Z", 0, 1_000_000, 0, "R")])) == 0
+  expect is_about(ladder.rating("A"), 1961.778, 187.508)
+}
+
+// So wide an uncertainty changes hundreds of times as fast as the strength does.
+test "a late entry who began at ± 1,000,000 is as sure however far someone else moves" {
+  var alone = ladder_with([("R", 0, 0), ("A", 0, 1_000_000), ("Z", 1e14, 1_000_000)])
+  var together = copy alone
+  expect alone.survey(results_of([("A", 0, 1, 0, "R")])) == 0
+  expect together.survey(results_of([("A", 0, 1, 0, "R"), ("Z", 0, 17_610, 0, "R")])) == 0
+  expect is_about(together.rating("A"), alone.rating("A").strength, alone.rating("A").uncertainty)
+}
 
 type Points = Int where 700 <= it <= 2300
 type Known = Int where 0 <= it <= 110

@@ -14,7 +14,7 @@ test "10,000 votes establish two colas" {
   expect ladder.win_probability("A", "B").is_near(0.599, 0.0005)
 }
 
-test "with no floor, the colas have the same strengths and are known to a few points" {
+test "with no floor, 10,000 votes give two colas the same strengths, known to a few points" {
   var ladder = ladder_with<Text>([], Settings { min_uncertainty: 0.0 })
   expect ladder.survey(results_of([("A", 6000, 4000, 0, "B")])) == 0
   expect is_at(ladder.rating("A"), 1535.216) and is_at(ladder.rating("B"), 1464.784)
@@ -50,100 +50,13 @@ test "yardsticks place the others, and the results between them are left out" {
   expect ladder.contestants() == ["R", "S", "P", "Z", "A", "B"]
 }
 
-test "a newcomer is hardly better known than their yardstick" {
-  var ladder = ladder_with([("Y", 1900, 100)])
-  expect ladder.survey(results_of([("A", 500, 500, 0, "Y")])) == 0
-  expect is_at(ladder.rating("A"), 1899.606) and 95.0 <= ladder.rating("A").uncertainty <= 110.0
-  expect ladder.rating("Y") == Rating { strength: 1900.0, uncertainty: 100.0 }
-}
-
-test "a perfect record against a yardstick counts as evidence, and is ranked first" {
-  var ladder = ladder_with([("R", 1500, 0)])
-  results = results_of([
-    ("A", 10, 0, 0, "R"),
-    ("B", 9, 1, 0, "R"),
-    ("C", 7, 3, 0, "R"),
-    ("D", 4, 4, 0, "R"),
-    ("E", 0, 10, 0, "R"),
-  ])
-  expect ladder.survey(results) == 0
-  expect names(ladder.ranking().provisional) == ["A", "B", "C", "D", "E"]
-  expect is_about(ladder.rating("A"), 1961.778, 187.508)
-  expect is_about(ladder.rating("B"), 1809.749, 142.869)
-  expect is_about(ladder.rating("C"), 1631.971, 111.723)
-  expect is_about(ladder.rating("D"), 1500.0, 115.906)
-  expect is_about(ladder.rating("E"), 1038.222, 187.508)
-}
-
-test "a perfect record gives the best chance against the yardstick" {
-  var ladder = ladder_with([("R", 1500, 0)])
-  results = results_of([("A", 100, 0, 0, "R"), ("B", 99, 1, 0, "R"), ("C", 98, 2, 0, "R")])
-  expect ladder.survey(results) == 0
-  for (id, chance) in [("A", 0.983), ("B", 0.975), ("C", 0.966)] {
-    expect ladder.win_probability(id, "R").is_near(chance, 0.001)
-  }
-
-  expect is_about(ladder.rating("A"), 2280.446, 150.021)
-  expect is_about(ladder.rating("B"), 2179.352, 117.895)
-  expect is_about(ladder.rating("C"), 2111.927, 99.767) and not ladder.is_provisional("C")
-}
-
-test "a late entry that beats each of five yardsticks is ranked first" {
-  var ladder = ladder_with(List.filled_by(5, at => ("{at}", F64(1400 + 100 * at), 50.0)))
-  rows: List<Row<Text>> = [("A", 5), ("B", 4), ("C", 3)].flat_map(((id, wins)) => {
-    List.filled_by(5, at => (id, Int(at < wins), Int(at >= wins), 0, "{at}"))
-  })
-
-  expect ladder.survey(results_of(rows)) == 0
-  expect names(ladder.ranking().provisional) == ["A", "B", "C"]
-  expect is_about(ladder.rating("A"), 1966.935, 197.025)
-  expect is_about(ladder.rating("B"), 1787.204, 163.539)
-  expect is_about(ladder.rating("C"), 1647.209, 152.890)
-}
-
-test "votes against a yardstick establish provisional members, whatever their record" {
-  var ladder = ladder_with([("R", 1500, 0), ("A", 1600, 115), ("B", 1600, 115)])
-  expect ladder.survey(results_of([("A", 10, 0, 0, "R"), ("B", 9, 1, 0, "R")])) == 0
-  expect ladder.ranking().provisional.is_empty()
-  expect is_about(ladder.rating("A"), 1747.578, 88.597)
-    and is_about(ladder.rating("B"), 1703.773, 85.934)
-}
-
-test "a late entry's rating doesn't depend on how far someone else in the survey moves" {
-  var ladder = ladder_with([("R", 1500, 0), ("Z", 1e16, 1_000_000)])
-  expect ladder.survey(results_of([("A", 10, 0, 0, "R"), ("Z", 0, 1_000_000, 0, "R")])) == 0
-  expect is_about(ladder.rating("A"), 1961.778, 187.508)
-}
-
-// So wide an uncertainty changes hundreds of times as fast as the strength does.
-test "nor does the uncertainty of one who began at ± 1,000,000" {
-  var alone = ladder_with([("R", 0, 0), ("A", 0, 1_000_000), ("Z", 1e14, 1_000_000)])
-  var together = copy alone
-  expect alone.survey(results_of([("A", 0, 1, 0, "R")])) == 0
-  expect together.survey(results_of([("A", 0, 1, 0, "R"), ("Z", 0, 17_610, 0, "R")])) == 0
-  expect is_about(together.rating("A"), alone.rating("A").strength, alone.rating("A").uncertainty)
-}
-
-// This is a limit that README.md gives.
-test "two with perfect records against a yardstick stay as uncertain as they began if they met" {
-  var ladder = ladder_with([("R", 1500, 0)])
-  rows: List<Row<Text>> = [("A", 10, 0, 0, "R"), ("B", 10, 0, 0, "R"), ("C", 10, 0, 0, "R")]
-  expect ladder.survey(results_of(rows + [("A", 0, 0, 1, "B")])) == 0
-  expect is_about(ladder.rating("A"), 1961.778, 350.0)
-    and is_about(ladder.rating("B"), 1961.778, 350.0)
-  expect is_about(ladder.rating("C"), 1961.778, 187.508)
-
-  expect ladder.survey(results_of([("D", 4, 4, 0, "R")])) == 0
-  expect names(ladder.ranking().provisional) == ["C", "D", "A", "B"]
-}
-
 test "votes between two newcomers don't make up for one result against a yardstick" {
   var ladder = ladder_with([("R", 1500, 0)])
   expect ladder.survey(results_of([("A", 500, 500, 0, "B"), ("A", 0, 0, 1, "R")])) == 0
   expect ["A", "B"].all(id => is_at(ladder.rating(id), 1500.0) and ladder.is_provisional(id))
 }
 
-test "nor does a crowd of newcomers, or another who knows the yardstick well" {
+test "neither a crowd of newcomers nor another's votes make up for one result against a yardstick" {
   var ladder = ladder_with([("R", 1500, 0)])
   crowd: List<Row<Text>> = List.filled_by(200, at => ("A", 50, 50, 0, "{at}"))
   expect ladder.survey(results_of(crowd + [("A", 0, 0, 1, "R"), ("B", 500, 500, 0, "R")])) == 0
