@@ -38,7 +38,7 @@ test "a busy period moves and narrows a rating by its share of the two sides' va
   expect after.uncertainty.is_near(own * (1.0 - share).sqrt(), 1e-9)
 }
 
-// These are the ratings that the package gave before it held anyone back.
+// These are the ratings that the results give in full, with a share of 1.
 test "a busy period among newcomers holds nobody back" {
   var ladder = Ladder<Int>.new(), period = Period<Int>.new()
   for first in 0..30 {

@@ -1,7 +1,8 @@
-// Tests two camps who only play each other, such as solvers and puzzles. Each camp is judged
-// against the other's old ratings, so if both corrected the whole error, the odds would swing.
-// README.md quotes some of these figures, so change them together.
+// Tests two camps who only play each other, such as solvers and puzzles, or just two rivals. Each
+// camp is judged against the other's old ratings, so if both corrected the whole error, the odds
+// would swing. README.md quotes some of these figures, so change them together.
 import ratings { Ladder, Period, Rating, Settings }
+import ./helpers { results_of }
 
 // The solvers are 0..solvers and the puzzles follow. The solvers win three games in four.
 fn camps_period(solvers: Int, puzzles: Int, games_per_pair: Int) -> Period<Int> {
@@ -105,6 +106,31 @@ test "the first period overshoots, since newcomers can't be told from a round ro
   var ladder = Ladder<Int>.new()
   ladder.rate(camps_period(size, size, games_per_pair))
   expect (100.0 * ladder.win_probability(0, size)).round() == chance
+}
+
+// Glicko's formula swings further each period here, since both sides correct the whole error.
+test "two rivals with busy periods settle at their true odds" {
+  period = results_of([("Ann", 3000, 1000, 0, "Bo")])
+  var ladder = Ladder<Text>.new()
+  for _ in 0..50 {
+    ladder.rate(period)
+    expect ladder.win_probability("Ann", "Bo").is_near(0.75, 0.03)
+  }
+
+  expect ladder.win_probability("Ann", "Bo").is_near(0.75, 0.002)
+}
+
+test "two rivals' lopsided odds are understated for many periods, while both are provisional" {
+  period = results_of([("Ann", 9900, 100, 0, "Bo")])
+  var ladder = Ladder<Text>.new(), chances = List<F64>()
+  for _ in 0..20 {
+    ladder.rate(period)
+    chances.push(100.0 * ladder.win_probability("Ann", "Bo"))
+  }
+
+  expect chances.is_sorted() and chances[0].round() == 88.0
+  expect chances[10] < 98.0 < chances[11] and chances[19] < 99.0
+  expect ladder.ranking().established.is_empty()
 }
 
 type CampSize = Int where 1 <= it <= 24

@@ -1,9 +1,75 @@
-// Tests that regulars' ratings stay honest when their true strengths wander as far as `drift` says.
-// README.md quotes the leagues' figures, so change them together.
+// Tests what passing time does to those who are absent and those who play, and that ratings stay
+// honest when true strengths wander as far as `drift` says. README.md quotes the leagues' figures,
+// so change them together.
 import random
 import ratings { Ladder, Outcome, Period, Rating, Settings }
 import ../test/simulated { covers, simulated_outcome }
-import ./helpers { is_about }
+import ./helpers { is_about, results_of }
+
+test "absence adds the drift's variance in each period, up to a newcomer's" {
+  var ladder = Ladder<Text>.new(Settings { drift: 40.0 })
+  ladder.set_rating("Ann", Rating { strength: 1800.0, uncertainty: 30.0 })
+  ladder.rate(results_of([("Bo", 1, 0, 0, "Cy")]))
+  expect ladder.rating("Ann") == Rating { strength: 1800.0, uncertainty: 50.0 }
+  ladder.skip(0)
+  expect ladder.rating("Ann") == Rating { strength: 1800.0, uncertainty: 50.0 }
+  ladder.skip(9)
+  expect ladder.rating("Ann") == Rating { strength: 1800.0, uncertainty: 130.0 }
+  ladder.skip(1 << 56)
+  expect ladder.rating("Ann") == Rating { strength: 1800.0, uncertainty: 350.0 }
+}
+
+test "absence stops at the uncertainty that the settings give a newcomer" {
+  limit = each(200.0, 500.0)
+  var ladder = Ladder<Text>.new(Settings { newcomer: Rating { strength: 0.0, uncertainty: limit } })
+  ladder.set_rating("Ann", Rating { strength: 1800.0, uncertainty: 30.0 })
+  ladder.set_rating("Bo", Rating { strength: 1800.0, uncertainty: 600.0 })
+  if each(true, false) {
+    ladder.skip(1000)
+  } else {
+    for _ in 0..1000 { ladder.rate(Period<Text>.new()) }
+  }
+
+  expect ladder.rating("Ann") == Rating { strength: 1800.0, uncertainty: limit }
+  expect ladder.rating("Bo") == Rating { strength: 1800.0, uncertainty: 600.0 }
+}
+
+test "skipping periods is the same as rating empty ones" (
+  settings: Settings,
+  rating: Rating,
+  periods: u8,
+) {
+  var skipped = Ladder<Text>.new(settings)
+  skipped.set_rating("Ann", rating)
+  var rated = copy skipped
+  skipped.skip(periods)
+  for _ in 0..periods { rated.rate(Period<Text>.new()) }
+  expect skipped.rating("Ann").uncertainty.is_near(rated.rating("Ann").uncertainty, 1e-6)
+}
+
+test "with no drift, absence changes nothing" (rating: Rating, periods: Size) {
+  var ladder = Ladder<Text>.new(Settings { drift: 0.0 })
+  ladder.set_rating("Ann", rating)
+  ladder.skip(periods)
+  expect ladder.rating("Ann") == rating
+}
+
+test "a regular's uncertainty settles at the floor, if they play enough to offset the drift" {
+  (drift, games) = each((0.0, 1), (35.0, 20))
+  var ladder = Ladder<Text>.new(Settings { drift, min_uncertainty: 60.0 })
+  period = results_of<Text>([("Ann", 0, 0, games, "Bo")])
+  for _ in 0..100 { ladder.rate(period) }
+  expect ladder.rating("Ann") == Rating { strength: 1500.0, uncertainty: 60.0 }
+}
+
+test "the floor applies to the uncertainty after the drift" {
+  (before, after) = each((30.0, 50.0), (75.0, 60.0))
+  var ladder = Ladder<Text>.new(Settings { drift: 40.0, min_uncertainty: 60.0 })
+  ladder.set_rating("Ann", Rating { strength: 1500.0, uncertainty: before })
+  ladder.set_rating("Bo", Rating { strength: 1500.0, uncertainty: 0.0 })
+  ladder.rate(results_of([("Ann", 0, 0, 100, "Bo")]))
+  expect ladder.rating("Ann").uncertainty == after
+}
 
 // Sets the ratings of A, B and C, and rates a period in which A beats B.
 fn after_one_game(a: Rating, others: Rating) -> Ladder<Text> {

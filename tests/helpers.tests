@@ -1,6 +1,8 @@
 // Builds the ladders and results that this folder's tests start from, and reads what they give.
 import ratings { Ladder, Outcome, Period, Rating, Settings, Standing }
 
+pub const lowest_1200 = Settings { lowest_strength: 1200.0 }
+
 // Each entry is a contestant, and their strength and uncertainty.
 pub fn ladder_with<Id: Key + Copy + Owned>(
   entries: [(Id, F64, F64)],

@@ -116,55 +116,6 @@ test "each period keeps the rules" (
   }
 }
 
-test "absence adds the drift's variance in each period, up to a newcomer's" {
-  var ladder = Ladder<Player>.new(Settings { drift: 40.0 })
-  ladder.set_rating(:ann, Rating { strength: 1800.0, uncertainty: 30.0 })
-  ladder.rate(period_of([(:bo, :beat, :cy)]))
-  expect ladder.rating(:ann) == Rating { strength: 1800.0, uncertainty: 50.0 }
-  ladder.skip(0)
-  expect ladder.rating(:ann) == Rating { strength: 1800.0, uncertainty: 50.0 }
-  ladder.skip(9)
-  expect ladder.rating(:ann) == Rating { strength: 1800.0, uncertainty: 130.0 }
-  ladder.skip(1 << 56)
-  expect ladder.rating(:ann) == Rating { strength: 1800.0, uncertainty: 350.0 }
-}
-
-test "absence stops at the uncertainty that the settings give a newcomer" {
-  limit = each(200.0, 500.0)
-  var ladder =
-    Ladder<Player>.new(Settings { newcomer: Rating { strength: 0.0, uncertainty: limit } })
-  ladder.set_rating(:ann, Rating { strength: 1800.0, uncertainty: 30.0 })
-  ladder.set_rating(:bo, Rating { strength: 1800.0, uncertainty: 600.0 })
-  if each(true, false) {
-    ladder.skip(1000)
-  } else {
-    for _ in 0..1000 { ladder.rate(Period<Player>.new()) }
-  }
-
-  expect ladder.rating(:ann) == Rating { strength: 1800.0, uncertainty: limit }
-  expect ladder.rating(:bo) == Rating { strength: 1800.0, uncertainty: 600.0 }
-}
-
-test "skipping periods is the same as rating empty ones" (
-  settings: Settings,
-  rating: Rating,
-  periods: u8,
-) {
-  var skipped = Ladder<Player>.new(settings)
-  skipped.set_rating(:ann, rating)
-  var rated = copy skipped
-  skipped.skip(periods)
-  for _ in 0..periods { rated.rate(Period<Player>.new()) }
-  expect skipped.rating(:ann).uncertainty.is_near(rated.rating(:ann).uncertainty, 1e-6)
-}
-
-test "with no drift, absence changes nothing" (rating: Rating, periods: Size) {
-  var ladder = Ladder<Player>.new(Settings { drift: 0.0 })
-  ladder.set_rating(:ann, rating)
-  ladder.skip(periods)
-  expect ladder.rating(:ann) == rating
-}
-
 test "a rating with no uncertainty is fixed, whether it plays or not" (
   settings: Settings,
   strength: Strength,
@@ -186,50 +137,4 @@ test "results never fix a rating, even with no floor" (rating: Rating, history: 
   ladder.set_rating(:ann, rating)
   for results in history { ladder.rate(period_of(results)) }
   expect (ladder.rating(:ann).uncertainty == 0.0) == (rating.uncertainty == 0.0)
-}
-
-test "a regular's uncertainty settles at the floor, if they play enough to offset the drift" {
-  (drift, games) = each((0.0, 1), (35.0, 20))
-  var ladder = Ladder<Player>.new(Settings { drift, min_uncertainty: 60.0 })
-  period = period_of(List.filled(games, (Player.ann, Outcome.drew_with, Player.bo)))
-  for _ in 0..100 { ladder.rate(period) }
-  expect ladder.rating(:ann) == Rating { strength: 1500.0, uncertainty: 60.0 }
-}
-
-test "the floor applies to the uncertainty after the drift" {
-  (before, after) = each((30.0, 50.0), (75.0, 60.0))
-  var ladder = Ladder<Player>.new(Settings { drift: 40.0, min_uncertainty: 60.0 })
-  ladder.set_rating(:ann, Rating { strength: 1500.0, uncertainty: before })
-  ladder.set_rating(:bo, Rating { strength: 1500.0, uncertainty: 0.0 })
-  ladder.rate(period_of(List.filled(100, (Player.ann, Outcome.drew_with, Player.bo))))
-  expect ladder.rating(:ann).uncertainty == after
-}
-
-// Glicko's formula swings further each period here, since both sides correct the whole error.
-test "two rivals with busy periods settle at their true odds" {
-  results = List.filled(3000, (Player.ann, Outcome.beat, Player.bo))
-    + List.filled(1000, (Player.bo, Outcome.beat, Player.ann))
-  period = period_of(results)
-  var ladder = Ladder<Player>.new()
-  for _ in 0..50 {
-    ladder.rate(period)
-    expect ladder.win_probability(:ann, :bo).is_near(0.75, 0.03)
-  }
-
-  expect ladder.win_probability(:ann, :bo).is_near(0.75, 0.002)
-}
-
-test "two rivals' lopsided odds are understated for many periods, while both are provisional" {
-  results = List.filled(9900, (Player.ann, Outcome.beat, Player.bo))
-    + List.filled(100, (Player.bo, Outcome.beat, Player.ann))
-  period = period_of(results)
-  var ladder = Ladder<Player>.new(), chances = List<F64>()
-  for _ in 0..20 {
-    ladder.rate(period)
-    chances.push(100.0 * ladder.win_probability(:ann, :bo))
-  }
-
-  expect chances.is_sorted() and chances[0].round() == 88.0
-  expect chances[10] < 98.0 < chances[11] and chances[19] < 99.0
-  expect ladder.ranking().established.is_empty()
 }

@@ -132,7 +132,7 @@ test "of entries that met the same yardsticks, each is ranked by its wins, and a
 
   var votes = Period<Int>.new(), rng = random.new(seed)
   var opponents = List<Int>()
-  for at, yardstick in yardsticks { opponents.grow_by(yardstick.votes, -1 - at) }
+  for at, it in yardsticks { opponents.grow_by(it.votes, -1 - at) }
 
   // There's an entry for every record, and its id is the number of its wins.
   for entry in 0..=opponents.size {
@@ -172,8 +172,8 @@ test "someone who met only yardsticks is rated as if theirs were the survey's on
   }
 
   alone.set_rating(0, each(start, Rating { ..start, uncertainty: 1e6 }))
-  for (outcome, yardstick, repeats) in own {
-    for _ in 0..=repeats { votes.add(0, outcome, -yardstick) }
+  for (outcome, place, repeats) in own {
+    for _ in 0..=repeats { votes.add(0, outcome, -place) }
   }
 
   var together = copy alone

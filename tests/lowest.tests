@@ -1,9 +1,10 @@
-// Tests the lowest strength, as a user of the package sees it.
+// Tests the lowest strength, as a user of the package sees it. ranking.tests has its effect on the
+// ranking, and saving.tests has how the setting is saved.
 import json
 import ratings { Ladder, Outcome, Period, Rating, Settings, Standing }
 import sim
 import tasks
-import ./helpers { is_about, is_held_at, ladder_with, names, results_of }
+import ./helpers { is_about, is_held_at, ladder_with, lowest_1200, names, results_of }
 
 // Settings that are out of range panic.
 fn is_accepted(lowest: F64, newcomer: F64) -> Bool {
@@ -25,8 +26,6 @@ test "a lowest strength has to be finite, and no more than a newcomer's" {
   expect is_accepted(newcomer, newcomer) and is_accepted(-F64.max_value(), newcomer)
   expect not is_accepted(each(newcomer + 1.0, F64.nan(), F64.infinity(), -F64.infinity()), newcomer)
 }
-
-const lowest_1200 = Settings { lowest_strength: 1200.0 }
 
 fn after_a_bad_start(lowest: F64?) -> Ladder<Text> {
   var ladder = ladder_with([("R", 1500, 0)], Settings { lowest_strength: lowest })
@@ -51,57 +50,11 @@ test "no debt is remembered, whether or not the ladder is saved in between" {
   expect is_about(ladder.rating("A"), 1315.187, 151.666)
 }
 
-test "losing every game at the lowest strength is no way up the ranking" {
-  starts: List<(Text, F64, F64)> = [
-    ("R", 1200, 0),
-    ("B", 1200, 100),
-    ("A", 1200, 100),
-    ("C", 1200, 100),
-  ]
-  var held = ladder_with(starts, lowest_1200), free = ladder_with(starts)
-  period = results_of([("A", 0, 20, 0, "R"), ("B", 1, 2, 0, "R"), ("C", 3, 2, 0, "R")])
-  held.rate(period)
-  free.rate(period)
-  ranked = held.ranking().established
-  expect names(ranked) == ["C", "R", "B", "A"]
-  expect is_about(ranked[0].rating, 1220.929, 85.304)
-  expect is_held_at(ranked[3].rating, 1200.0, 70.285)
-  expect ranked[0].cautious_strength.is_near(1050.322, 0.01)
-  expect ranked[3].cautious_strength.is_near(1059.429, 0.01)
-  expect names(free.ranking().established) == ["R", "C", "B", "A"]
-}
-
-test "among the provisional too, ten losses rank below one" {
-  expect names(after_a_bad_start(1200.0).ranking().provisional) == ["B", "A"]
-}
-
-test "those at the lowest strength tie, whatever their cautious strengths" {
-  var ladder = ladder_with([("B", 1220, 100), ("A", 1210, 60), ("C", 1250, 50)], lowest_1200)
-  ladder.rate(results_of([("C", 3, 0, 0, "A"), ("C", 3, 0, 0, "B")]))
-  ranked = ladder.ranking().established
-  expect names(ranked) == ["C", "B", "A"]
-  expect is_about(ranked[0].rating, 1285.433, 50.931)
-  expect is_held_at(ranked[1].rating, 1200.0, 92.099)
-  expect is_held_at(ranked[2].rating, 1200.0, 60.580)
-  for at, cautious in [1183.571, 1015.802, 1078.840] {
-    expect ranked[at].cautious_strength.is_near(cautious, 0.01)
-  }
-}
-
 test "the lowest strength may be a newcomer's" {
   var ladder = ladder_with<Text>([], Settings { lowest_strength: 1500.0 })
   ladder.rate(results_of([("A", 1, 0, 0, "B")]))
   expect is_about(ladder.rating("A"), 1663.845, 294.555)
   expect is_held_at(ladder.rating("B"), 1500.0, 294.555)
-}
-
-test "a ladder that was saved before there was a lowest strength opens with none" {
-  var ladder = json.decode<Ladder<Text>>(
-    `{"settings":{"newcomer":{"strength":1500,"uncertainty":350},"drift":20,"min_uncertainty":30,"provisional_above":110,"caution":2},"ratings":{"R":{"strength":1500,"uncertainty":0}}}`
-  )
-  expect ladder.settings.lowest_strength is none
-  ladder.rate(results_of([("A", 0, 10, 0, "R")]))
-  expect is_about(ladder.rating("A"), 1038.222, 187.508)
 }
 
 test "a rating that's set below the lowest strength is kept through saving and absence" {

@@ -1,6 +1,6 @@
 // Tests the ranking as a user of the package sees it.
 import ratings { Ladder, Period, Rating, Settings, Standing }
-import ./helpers { ladder_with, names }
+import ./helpers { is_about, is_held_at, ladder_with, lowest_1200, names, results_of }
 
 test "a well-known contestant ranks above a slightly stronger guess" {
   entries: List<(Text, F64, F64)> = [("Guess", 1650.0, 100.0), ("Known", 1600.0, 40.0)]
@@ -101,13 +101,52 @@ test "everyone is listed once, in order, and in the right list" (
   }
 }
 
+test "losing every game at the lowest strength is no way up the ranking" {
+  starts: List<(Text, F64, F64)> = [
+    ("R", 1200, 0),
+    ("B", 1200, 100),
+    ("A", 1200, 100),
+    ("C", 1200, 100),
+  ]
+  var held = ladder_with(starts, lowest_1200), free = ladder_with(starts)
+  period = results_of([("A", 0, 20, 0, "R"), ("B", 1, 2, 0, "R"), ("C", 3, 2, 0, "R")])
+  held.rate(period)
+  free.rate(period)
+  ranked = held.ranking().established
+  expect names(ranked) == ["C", "R", "B", "A"]
+  expect is_about(ranked[0].rating, 1220.929, 85.304)
+  expect is_held_at(ranked[3].rating, 1200.0, 70.285)
+  expect ranked[0].cautious_strength.is_near(1050.322, 0.01)
+  expect ranked[3].cautious_strength.is_near(1059.429, 0.01)
+  expect names(free.ranking().established) == ["R", "C", "B", "A"]
+}
+
+test "among the provisional, ten losses that stop at the lowest strength rank below one loss" {
+  var ladder = ladder_with([("R", 1500, 0)], lowest_1200)
+  ladder.rate(results_of([("A", 0, 10, 0, "R"), ("B", 0, 1, 0, "R")]))
+  expect names(ladder.ranking().provisional) == ["B", "A"]
+}
+
+test "those at the lowest strength tie, whatever their cautious strengths" {
+  var ladder = ladder_with([("B", 1220, 100), ("A", 1210, 60), ("C", 1250, 50)], lowest_1200)
+  ladder.rate(results_of([("C", 3, 0, 0, "A"), ("C", 3, 0, 0, "B")]))
+  ranked = ladder.ranking().established
+  expect names(ranked) == ["C", "B", "A"]
+  expect is_about(ranked[0].rating, 1285.433, 50.931)
+  expect is_held_at(ranked[1].rating, 1200.0, 92.099)
+  expect is_held_at(ranked[2].rating, 1200.0, 60.580)
+  for at, cautious in [1183.571, 1015.802, 1078.840] {
+    expect ranked[at].cautious_strength.is_near(cautious, 0.01)
+  }
+}
+
 type Step = Int where -2 <= it <= 2
 type Doubt = Int where 0 <= it <= 4
 
 test "around the lowest strength, both lists are in order and ties are as they joined" (
   entries: List<(Step, Doubt)>,
 ) {
-  var ladder = Ladder<Int>.new(Settings { lowest_strength: 1200.0 })
+  var ladder = Ladder<Int>.new(lowest_1200)
   for id, (step, doubt) in entries {
     ladder.set_rating(id, Rating { strength: F64(1200 + 100 * step), uncertainty: F64(50 * doubt) })
   }

@@ -1,6 +1,7 @@
 // Tests that a ladder survives being saved as JSON.
 import json
 import ratings { Ladder, Rating, Settings }
+import ./helpers { is_about, results_of }
 
 // The package wrote this with its default settings, when the default drift was 35.
 const saved = `{"settings":{"newcomer":{"strength":1500,"uncertainty":350},"drift":35,"min_uncertainty":30,"provisional_above":110,"caution":2},"ratings":{"Ann":{"strength":1612.5,"uncertainty":80}}}`
@@ -36,6 +37,15 @@ test "a saved ladder with a bad number is refused" {
     (`"provisional_above":110`, `"provisional_above":29`),
   )
   expect json.decode<Ladder<Text>>(saved.replace(good, bad)) fails json.Error { .. }
+}
+
+test "a ladder that was saved before there was a lowest strength opens with none" {
+  var ladder = json.decode<Ladder<Text>>(
+    `{"settings":{"newcomer":{"strength":1500,"uncertainty":350},"drift":20,"min_uncertainty":30,"provisional_above":110,"caution":2},"ratings":{"R":{"strength":1500,"uncertainty":0}}}`
+  )
+  expect ladder.settings.lowest_strength is none
+  ladder.rate(results_of([("A", 0, 10, 0, "R")]))
+  expect is_about(ladder.rating("A"), 1038.222, 187.508)
 }
 
 // The same ladder, saved with this as its lowest strength.

@@ -306,7 +306,7 @@ fn gain_from_beating(strength: Int, uncertainty: Int) -> F64 {
   ladder.rating(:ann).strength - 1500.0
 }
 
-test "in a survey too, an upset against a well-known opponent moves a rating most" (
+test "in a survey, an upset against a well-known opponent moves a rating most" (
   points: Points,
   spread: Spread,
 ) {
