@@ -1,5 +1,6 @@
 // Tests how far a busy period may move one contestant, by the rule that NOTES.md states.
 import ratings { Ladder, Period, Rating, Settings }
+import ./helpers { Row, is_about, ladder_with, results_of }
 
 type Spread = Int where 1 <= it <= 400
 
@@ -74,6 +75,25 @@ test "between very uncertain sides, a sixth game can leave a rating less sure th
   five = after_games(300.0, 300.0, 3, 2, Settings {})
   six = after_games(300.0, 300.0, 3, 3, Settings {})
   expect six.uncertainty > five.uncertainty
+}
+
+// This is a limit that README.md gives.
+test "in a very busy period, easy wins can lower the outcome" {
+  var alone = ladder_with([("A", 1500, 100), ("Bot", 1700, 0)])
+  for at in 0..100 {
+    alone.set_rating("{at}", Rating { strength: 1000.0, uncertainty: 150.0 })
+  }
+
+  var together = copy alone
+  easy_wins: List<Row<Text>> = List.filled_by(100, at => ("A", 1, 0, 0, "{at}"))
+  alone.rate(results_of([("A", 40, 10, 0, "Bot")]))
+  together.rate(results_of(easy_wins + [("A", 40, 10, 0, "Bot")]))
+  expect is_about(alone.rating("A"), 1836.923, 47.028)
+  expect is_about(together.rating("A"), 1772.868, 64.498)
+
+  // In a period of their own, they cost nothing.
+  alone.rate(results_of(easy_wins))
+  expect alone.rating("A").strength > 1836.923
 }
 
 type Start = Int where 500 <= it <= 2500

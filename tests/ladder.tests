@@ -1,6 +1,6 @@
 // Tests the ladder as a user of the package sees it.
 import ratings { Ladder, Outcome, Period, Rating, Settings, Strength }
-import ./helpers { period_of }
+import ./helpers { is_about, period_of }
 
 type Player = ann | bo | cy | di | ed
 type Results = List<(Player, Outcome, Player)>
@@ -18,6 +18,14 @@ test "one win moves two newcomers apart, and makes both more certain" {
   expect ladder.rating(:bo).strength.is_near(1336.0, 1.0)
   expect ladder.rating(:ann).uncertainty.is_near(294.0, 1.0)
   expect ladder.win_probability(:ann, :bo) > ladder.win_probability(:ann, :cy) > 0.5
+}
+
+test "a period that's rated twice counts twice" {
+  win: Results = [(:ann, :beat, :bo)]
+  expect is_about(ladder_after([win]).rating(:ann), 1663.845, 294.555)
+  twice = ladder_after([win, win])
+  expect is_about(twice.rating(:ann), 1723.873, 268.273)
+  expect is_about(twice.rating(:bo), 1276.127, 268.273)
 }
 
 // The example is from Mark Glickman's paper "The Glicko system".

@@ -81,6 +81,14 @@ test "someone below the lowest strength who only loses neither rises nor falls" 
   expect ladder.rating("A").strength == 800.0
 }
 
+test "someone below the lowest strength stays there through 100 losses, until a draw lifts them" {
+  var ladder = ladder_with([("R", 1500, 50), ("A", 787, 120)], lowest_1200)
+  for _ in 0..20 { ladder.rate(results_of([("A", 0, 5, 0, "R")])) }
+  expect is_held_at(ladder.rating("A"), 787.0, 118.335)
+  ladder.rate(results_of([("A", 0, 0, 1, "R")]))
+  expect is_held_at(ladder.rating("A"), 1200.0, 119.535)
+}
+
 test "a win or a draw lifts someone who was set below the lowest strength" {
   (wins, losses, draws) = each((1, 0, 0), (0, 0, 1), (1, 4, 0), (100, 0, 0))
   var ladder = ladder_with([("A", 800, 50), ("R", 900, 0)], lowest_1200)

@@ -39,6 +39,18 @@ test "a saved ladder with a bad number is refused" {
   expect json.decode<Ladder<Text>>(saved.replace(good, bad)) fails json.Error { .. }
 }
 
+// This is a limit that README.md gives.
+test "a misspelled setting is ignored by json.decode, and refused by json.decode_strict" {
+  edited = `{"settings":{"drift":0,"lowest_strenght":1200},"ratings":{}}`
+  expect json.decode<Ladder<Text>>(edited).settings == Settings { drift: 0.0 }
+  _ = json.decode_strict<Ladder<Text>>(edited) catch refusal {
+    expect "{refusal.reason}".contains("lowest_strenght")
+    return
+  }
+
+  panic("the ladder was opened")
+}
+
 test "a ladder that was saved before there was a lowest strength opens with none" {
   var ladder = json.decode<Ladder<Text>>(
     `{"settings":{"newcomer":{"strength":1500,"uncertainty":350},"drift":20,"min_uncertainty":30,"provisional_above":110,"caution":2},"ratings":{"R":{"strength":1500,"uncertainty":0}}}`

@@ -167,6 +167,22 @@ test "after a break, strangers are accepted if one of them met a member" {
   expect is_at(ladder.rating("member 0"), 1336.514)
 }
 
+test "if nobody is established, strangers have to be joined to each other and to a member" {
+  var ladder = ladder_with([("M", 1500, 120)])
+  var rows: List<Row<Text>> = [("W", 1, 0, 0, "X"), ("Y", 1, 0, 0, "Z")]
+  expect refused_groups(ladder, rows) == [["W", "X"], ["Y", "Z"]]
+  rows.push(("X", 0, 0, 1, "Y"))
+  expect refused_groups(ladder, rows) == [["W", "X", "Y", "Z"]]
+  rows.push(("W", 0, 0, 1, "M"))
+  expect ladder.survey(results_of(rows)) == 0
+  expect names(ladder.ranking().provisional) == ["M", "W", "Y", "X", "Z"]
+  expect is_about(ladder.rating("M"), 1510.497, 113.815)
+  expect is_about(ladder.rating("W"), 1600.447, 211.132)
+  expect is_about(ladder.rating("Y"), 1546.223, 216.038)
+  expect is_about(ladder.rating("X"), 1426.848, 212.916)
+  expect is_about(ladder.rating("Z"), 1337.186, 266.808)
+}
+
 test "a draw joins two groups, and so does a yardstick in each" {
   var joined = ladder_with<Text>([]), anchored = ladder_with([("B", 1500, 50), ("C", 1500, 50)])
   expect joined.survey(results_of(two_groups + [("D", 0, 0, 1, "E")])) == 0
@@ -205,6 +221,18 @@ test "a survey's ratings are ordinary ones, and later votes among the establishe
   ladder.rate(later)
   by_hand.rate(later)
   expect json.encode(ladder) == json.encode(by_hand) and ladder.rating("A").strength < 1535.0
+}
+
+test "a survey that's submitted twice counts twice only for those who were still provisional" {
+  var ladder = ladder_with([("R", 1500, 0)])
+  results = results_of([("A", 4, 2, 0, "R"), ("B", 20, 10, 0, "R")])
+  expect ladder.survey(results) == 0
+  expect ladder.is_provisional("A") and is_about(ladder.rating("A"), 1601.901, 136.302)
+  expect not ladder.is_provisional("B") and is_about(ladder.rating("B"), 1616.138, 65.814)
+
+  established = ladder.rating("B")
+  expect ladder.survey(results) == 30 and ladder.rating("B") == established
+  expect not ladder.is_provisional("A") and is_about(ladder.rating("A"), 1610.289, 100.584)
 }
 
 test "the taste test in README.md gives the ranking that it shows" {
