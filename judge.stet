@@ -65,8 +65,8 @@ const widest_variance = 1e20
 pub fn shown_shift(results: [(F64, Tally)]) -> F64 {
   require not results.is_empty()
 
-  if results.all(((_, tally)) => tally.wins == tally.games()) { return F64.infinity() }
-  if results.all(((_, tally)) => tally.losses == tally.games()) { return -F64.infinity() }
+  if results.all(((_, tally)) => tally.won_every_game()) { return F64.infinity() }
+  if results.all(((_, tally)) => tally.lost_every_game()) { return -F64.infinity() }
 
   var pool =
     results.map(((lead, tally)) => Weighed { lead, tally, slope: log_odds_per_point, weight: 1.0 })

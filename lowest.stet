@@ -25,7 +25,7 @@ pub fn held_up<Id: Key + Copy + Owned>(
   var least = lowest else return after
 
   // Only losing never adds strength, even for someone who was set below the lowest.
-  if before.strength < least and opponents.all((_, tally) => tally.wins == 0 and tally.draws == 0) {
+  if before.strength < least and opponents.all((_, tally) => tally.lost_every_game()) {
     least = before.strength
   }
 

@@ -10,6 +10,18 @@ pub data Tally { wins: Size = 0, losses: Size = 0, draws: Size = 0 }
 
 internal fn Tally.games(self) -> Int { @wins + @losses + @draws }
 
+internal fn Tally.won_every_game(self) -> Bool {
+  claim result == @has_only_wins()
+
+  @wins == @games()
+}
+
+internal fn Tally.lost_every_game(self) -> Bool {
+  claim result == @has_only_losses()
+
+  @losses == @games()
+}
+
 // Each result is counted twice, once under each contestant and then under that one's opponent.
 type Tallies<Id: Key + Copy + Owned> = Map<Id, Map<Id, Tally>>
 
@@ -149,6 +161,8 @@ table reversed(outcome: Outcome) -> Outcome {
   :drew_with => :drew_with
 }
 
+// The claims use these, and not `won_every_game` and `lost_every_game`, so that one slip can't
+// change both the code and its check.
 internal spec fn Tally.has_only_wins(self) -> Bool { @losses == 0 and @draws == 0 }
 internal spec fn Tally.has_only_losses(self) -> Bool { @wins == 0 and @draws == 0 }
 

@@ -98,8 +98,8 @@ pub fn placed<Id: Key + Copy + Owned>(
 
   // The search ends a hair from the peak, which could give a shift of almost 0 the wrong sign.
   var shift = estimate.shift
-  if opponents.all((_, tally) => tally.losses == 0 and tally.draws == 0) { shift = max(shift, 0.0) }
-  if opponents.all((_, tally) => tally.wins == 0 and tally.draws == 0) { shift = min(shift, 0.0) }
+  if opponents.all((_, tally) => tally.won_every_game()) { shift = max(shift, 0.0) }
+  if opponents.all((_, tally) => tally.lost_every_game()) { shift = min(shift, 0.0) }
 
   variance = before.uncertainty * before.uncertainty
   narrowed = before.uncertainty / (1.0 + variance * estimate.information).sqrt()
