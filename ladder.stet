@@ -3,9 +3,11 @@ import json { Json }
 import ./judge { Meeting, Share, judged, light_games }
 import ./lowest { held_up, reaches_lowest, respects_lowest }
 import ./period { Period, Tally }
-import ./rating { Rating, Strength }
+import ./rating { Rating, stays_if_fixed }
 import ./settings { Settings }
 import ./survey { Disconnected, Estimate, estimates_from, is_fair_placing, placed }
+import ./absence { after_absence, has_drifted, has_only_aged }
+import ./ranking { Ranking, Standing, has_lowest_last, is_ahead, is_best_first, is_cautious }
 
 pub type Ladder<Id: Key + Copy + Owned> {
   pub readonly settings: Settings,
@@ -14,12 +16,6 @@ pub type Ladder<Id: Key + Copy + Owned> {
 
 // A ladder can be saved with `json.encode`, and reads back exactly.
 pub Ladder<Id: Key + Copy + Owned + Json> is Json
-
-pub data Standing<Id: Owned> { contestant: Id, rating: Rating, cautious_strength: F64 }
-
-// Each list has the highest cautious strength first, except that anyone at or below the lowest
-// strength comes last, by strength alone. Ties are in the order of `contestants`.
-pub data Ranking<Id: Owned> { established: List<Standing<Id>>, provisional: List<Standing<Id>> }
 
 pub fn Ladder.new(settings: Settings = Settings {}) -> Ladder<Id> {
   claim identical(result.settings, settings) and result.ratings.is_empty()
@@ -121,38 +117,6 @@ pub fn Ladder.ranking(self) -> Ranking<Id> {
   Ranking {
     established: standings.filter(standing => not @settings.is_provisional(standing.rating)),
     provisional: standings.filter(standing => @settings.is_provisional(standing.rating)),
-  }
-}
-
-fn is_ahead<Id: Owned>(a: Standing<Id>, b: Standing<Id>, lowest: Strength?) -> Bool {
-  if lowest is some(limit) and (a.rating.strength <= limit or b.rating.strength <= limit) {
-    a.rating.strength > b.rating.strength
-  } else {
-    a.cautious_strength > b.cautious_strength
-  }
-}
-
-spec fn is_cautious<Id: Owned>(standing: Standing<Id>, caution: F64) -> Bool {
-  standing.cautious_strength == standing.rating.strength - caution * standing.rating.uncertainty
-}
-
-spec fn is_best_first<Id: Owned>(standings: [Standing<Id>], lowest: Strength?) -> Bool {
-  every lower in 0..standings.size {
-    every higher in 0..lower {
-      if lowest is some(limit) and standings[lower].rating.strength <= limit {
-        standings[higher].rating.strength >= standings[lower].rating.strength
-      } else {
-        standings[higher].cautious_strength >= standings[lower].cautious_strength
-      }
-    }
-  }
-}
-
-spec fn has_lowest_last<Id: Owned>(standings: [Standing<Id>], lowest: F64) -> Bool {
-  every lower in 0..standings.size {
-    every higher in 0..lower {
-      standings[higher].rating.strength > lowest or standings[lower].rating.strength <= lowest
-    }
   }
 }
 
@@ -370,6 +334,7 @@ pub fn Ladder.skip(edit self, periods: Size) {
   claim identical(@settings, old @settings)
   claim every id: Id { @has(id) == (old self).has(id) }
   claim every id: Id { has_only_aged(@rating(id), (old self).rating(id), @settings) }
+
   claim every id: Id {
     if @has(id) {
       has_drifted(@rating(id), (old self).rating(id), periods, @settings)
@@ -379,41 +344,6 @@ pub fn Ladder.skip(edit self, periods: Size) {
   claim every id: Id { stays_if_fixed(@rating(id), (old self).rating(id)) }
 
   for _, edit rating in @ratings { rating = after_absence(rating, periods, @settings) }
-}
-
-fn after_absence(rating: Rating, periods: Size, settings: Settings) -> Rating {
-  claim has_only_aged(result, rating, settings)
-  claim has_drifted(result, rating, periods, settings)
-
-  if rating.is_fixed() or settings.drift == 0.0 { return rating }
-
-  grown = rating.uncertainty.hypot(settings.drift * F64(periods).sqrt())
-
-  // A rating that was set to be more uncertain than a newcomer's stays as it is.
-  Rating {
-    ..rating,
-    uncertainty: max(rating.uncertainty, min(grown, settings.newcomer.uncertainty)),
-  }
-}
-
-spec fn stays_if_fixed(after: Rating, before: Rating) -> Bool {
-  before.uncertainty != 0.0 or after == before
-}
-
-// Absence costs no strength, adds no certainty, and makes nobody more uncertain than a newcomer.
-spec fn has_only_aged(after: Rating, before: Rating, settings: Settings) -> Bool {
-  after.strength == before.strength
-    and after.uncertainty >= before.uncertainty
-    and after.uncertainty <= max(before.uncertainty, settings.newcomer.uncertainty)
-}
-
-// Each period adds the drift's square to the uncertainty's, unless that's 0, and only a newcomer's
-// stops it.
-spec fn has_drifted(after: Rating, before: Rating, periods: Size, settings: Settings) -> Bool {
-  spec unlimited = before.uncertainty.hypot(settings.drift * F64(periods).sqrt())
-  spec limited = max(before.uncertainty, min(unlimited, settings.newcomer.uncertainty))
-  spec stays = before.uncertainty == 0.0 or settings.drift == 0.0
-  after.uncertainty == if stays { before.uncertainty } else { limited }
 }
 
 // Only winning costs no strength, only losing adds none, and playing leaves nobody more uncertain

@@ -34,3 +34,7 @@ pub fn log_odds_slope(uncertainty: F64) -> F64 {
 }
 
 pub fn probability(log_odds: F64) -> F64 { 1.0 / (1.0 + (-log_odds).exp()) }
+
+pub spec fn stays_if_fixed(after: Rating, before: Rating) -> Bool {
+  before.uncertainty != 0.0 or after == before
+}

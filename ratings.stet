@@ -8,10 +8,11 @@ import ./period
 import ./rating
 import ./settings
 import ./survey
+import ./ranking
 
 pub type Ladder<Id: Key + Copy + Owned> = ladder.Ladder<Id>
-pub type Ranking<Id: Owned> = ladder.Ranking<Id>
-pub type Standing<Id: Owned> = ladder.Standing<Id>
+pub type Ranking<Id: Owned> = ranking.Ranking<Id>
+pub type Standing<Id: Owned> = ranking.Standing<Id>
 
 pub type Settings = settings.Settings
 pub type Caution = settings.Caution
