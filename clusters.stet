@@ -5,7 +5,7 @@
 import graph { Components, Graph }
 import math { exact_sum }
 import ./field { Entrant, Leads, Link }
-import ./judge { shown_shift }
+import ./evidence { shown_shift }
 import ./period { Tally }
 
 // Clusters and their members are in the field's order. Each yardstick is a cluster by itself.

@@ -1,6 +1,7 @@
 // Keeps a rating for each contestant, and updates them a period or a survey at a time.
 import json { Json }
-import ./judge { Meeting, Share, judged, light_games }
+import ./evidence { Meeting }
+import ./judge { Share, judged, light_games }
 import ./lowest { held_up, reaches_lowest, respects_lowest }
 import ./period { Period, Tally }
 import ./rating { Rating, stays_if_fixed }
