@@ -49,7 +49,7 @@ pub fn Entrant.excess_score(self, leads: [F64]) -> F64 {
   var terms = List<F64>()
   for nth, pairing in @pairings {
     games = F64(pairing.tally.games())
-    score = F64(pairing.tally.wins) + F64(pairing.tally.draws) / 2.0
+    score = pairing.tally.points_scored()
     upsets = games * upset_chance(leads[nth])
 
     // The score is a term of its own, so that only its total matters, and not whom it was against.

@@ -213,10 +213,10 @@ test "a rating that's held back goes its share of the way to what plain bisectio
     if plain_sums(middle, meetings).0 >= 0.0 { low = middle } else { high = middle }
   }
 
-  reach = F64(percent) / 100.0
+  share = F64(percent) / 100.0
   free = plain_judged(before, meetings)
   wanted = free.strength - before.strength
-  var allowed = reach * (low - before.strength)
+  var allowed = share * (low - before.strength)
 
   // Counting each game for less is the same as counting the old rating for more.
   (won, lost) = (games.sum(game => Int(game.2)), games.sum(game => Int(game.3)))
@@ -227,9 +227,9 @@ test "a rating that's held back goes its share of the way to what plain bisectio
   }
 
   shift = if wanted.abs() <= allowed.abs() { wanted } else { allowed }
-  variance = max(free.uncertainty.powi(2), (1.0 - reach) * before.uncertainty.powi(2))
+  variance = max(free.uncertainty.powi(2), (1.0 - share) * before.uncertainty.powi(2))
 
-  found = judged(before, meetings, 0.0, reach)
+  found = judged(before, meetings, 0.0, share)
   expect found.strength.is_near(before.strength + shift, 1e-4)
   expect found.uncertainty.is_near(variance.sqrt(), 1e-6)
 }

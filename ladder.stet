@@ -1,7 +1,8 @@
 // Keeps a rating for each contestant, and updates them a period or a survey at a time.
 import json { Json }
+import ./busy { share_for }
 import ./evidence { Meeting }
-import ./judge { Share, judged, light_games }
+import ./judge { judged }
 import ./lowest { held_up, reaches_lowest, respects_lowest }
 import ./period { Period, Tally }
 import ./rating { Rating, stays_if_fixed }
@@ -214,35 +215,8 @@ fn Ladder.rating_after(self, contestant: Id, opponents: Map<Id, Tally>) -> Ratin
   if own.is_fixed() { return own }
 
   meetings = opponents.map((opponent, tally) => Meeting { opponent: @rating(opponent), tally })
-  after = judged(own, meetings, @settings.min_uncertainty, reach(start, meetings, @settings))
+  after = judged(own, meetings, @settings.min_uncertainty, share_for(start, meetings, @settings))
   held_up(after, own, opponents, @settings.lowest_strength)
-}
-
-// How far a period may move a contestant toward what its results show. The opponents are moving to
-// close the same gap, so if everyone went all the way, two camps would swing past each other. Each
-// side takes its share by variance, after the drift. That's never under a half, since an opponent
-// who is less well known may have too few games to take up the rest.
-fn reach(start: Rating, meetings: [Meeting], settings: Settings) -> Share {
-  require start.uncertainty > 0.0
-  claim if meetings.sum(meeting => meeting.tally.games()) <= 5 { result == 1.0 }
-  claim if start == settings.newcomer or start.uncertainty > settings.newcomer.uncertainty {
-    result == 1.0
-  }
-
-  // A long absence leaves a newcomer's uncertainty too, so that alone doesn't make someone new.
-  is_new = start == settings.newcomer or start.uncertainty > settings.newcomer.uncertainty
-  games = meetings.sum(meeting => meeting.tally.games())
-  if is_new or games <= light_games { return 1.0 }
-
-  own = after_absence(start, 1, settings).uncertainty
-  var relative_variances = meetings.map(meeting => {
-    ratio = min(after_absence(meeting.opponent, 1, settings).uncertainty, own) / own
-    F64(meeting.tally.games()) * ratio * ratio
-  })
-
-  // Sorted, they add up to the very same float for any order of the results.
-  relative_variances.sort_by(it => it)
-  1.0 / (1.0 + relative_variances.sum() / F64(games))
 }
 
 // Places newcomers and provisional contestants from results that all came at once, so no time

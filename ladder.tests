@@ -47,7 +47,7 @@ fn Model.meetings(self, player: Player, games: [Game]) -> List<Meeting> {
 }
 
 // The rule for busy periods, as NOTES.md states it. `self` has had the period's drift.
-fn Model.reach(self, player: Player, start: Rating, games: [Game]) -> F64 {
+fn Model.share(self, player: Player, start: Rating, games: [Game]) -> F64 {
   own = @rating(player).uncertainty
   opponents =
     games.filter_map(((a, _, b)) => if a == player { b } else if b == player { a } else { none })
@@ -83,8 +83,8 @@ fn Model.rate(edit self, games: [Game]) {
   for player in Player.all {
     meetings = start.meetings(player, games)
     if meetings.is_empty() { continue }
-    reach = aged.reach(player, start.rating(player), games)
-    var rating = judged(aged.rating(player), meetings, @settings.min_uncertainty, reach)
+    share = aged.share(player, start.rating(player), games)
+    var rating = judged(aged.rating(player), meetings, @settings.min_uncertainty, share)
     if aged.least_strength(player, meetings) is some(least) {
       rating.strength = max(rating.strength, least)
     }

@@ -10,6 +10,10 @@ pub data Tally { wins: Size = 0, losses: Size = 0, draws: Size = 0 }
 
 internal fn Tally.games(self) -> Int { @wins + @losses + @draws }
 
+// A game is worth a point, which a draw splits.
+internal fn Tally.points_scored(self) -> F64 { F64(@wins) + F64(@draws) / 2.0 }
+internal fn Tally.points_dropped(self) -> F64 { F64(@losses) + F64(@draws) / 2.0 }
+
 internal fn Tally.won_every_game(self) -> Bool {
   claim result == @has_only_wins()
 
