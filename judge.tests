@@ -1,6 +1,5 @@
 import math { pi }
 import ./evidence { shown_shift }
-import ./period { Tally }
 
 const newcomer = Rating { strength: 1500.0, uncertainty: 350.0 }
 

@@ -1,10 +1,8 @@
 // Keeps a rating for each contestant, and updates them a period or a survey at a time.
 import json { Json }
-import ./busy { share_for }
-import ./evidence { Meeting }
-import ./judge { judged }
+import ./judge { is_fair_change, rating_after, ratings_after }
 import ./lowest { held_up, reaches_lowest, respects_lowest }
-import ./period { Period, Tally }
+import ./period { Period }
 import ./rating { Rating, stays_if_fixed }
 import ./settings { Settings }
 import ./survey { Disconnected, Estimate, estimates_from, is_fair_placing, placed }
@@ -36,7 +34,7 @@ pub fn Ladder.has(self, contestant: Id) -> Bool { @ratings.has(contestant) }
 pub fn Ladder.rating(self, contestant: Id) -> Rating {
   claim identical(result, if @has(contestant) { @ratings[contestant] } else { @settings.newcomer })
 
-  @ratings.get(contestant) else @settings.newcomer
+  @settings.rating_in(@ratings, contestant)
 }
 
 // Adds a contestant or replaces their rating, such as with one that they earned elsewhere. A rating
@@ -131,7 +129,7 @@ pub fn Ladder.rate(edit self, period: Period<Id>) {
 
   // Everyone who played is judged against the ratings from before the period.
   claim every id, opponents in period.tallies {
-    identical(@rating(id), (old self).rating_after(id, opponents))
+    identical(@rating(id), rating_after(id, opponents, old @ratings, @settings))
   }
 
   claim every id, opponents in period.tallies {
@@ -159,7 +157,7 @@ pub fn Ladder.rate(edit self, period: Period<Id>) {
   }
 
   // Nothing changes until everyone has been judged.
-  played = @ratings_after(period)
+  played = ratings_after(period, @ratings, @settings)
 
   // This ages those who played too, but their ratings are then replaced.
   @skip(1)
@@ -175,48 +173,6 @@ fn put_all<Id: Key + Copy + Owned>(edit ratings: Map<Id, Rating>, changes: Map<I
   }
 
   for contestant, rating in changes { ratings[contestant] = rating }
-}
-
-fn Ladder.ratings_after(self, period: Period<Id>) -> Map<Id, Rating> {
-  claim every id: Id { result.has(id) == period.tallies.has(id) }
-  claim every id, opponents in period.tallies {
-    identical(result[id], @rating_after(id, opponents))
-  }
-
-  claim every id, opponents in period.tallies {
-    is_fair_change(result[id], @rating(id), opponents, @settings)
-  }
-
-  claim every id, rating in result {
-    respects_lowest(rating, @rating(id), @settings.lowest_strength)
-  }
-
-  claim every id, opponents in period.tallies {
-    @rating(id).is_fixed() or reaches_lowest(result[id], opponents, @settings.lowest_strength)
-  }
-
-  var played = Map<Id, Rating>()
-  for contestant, opponents in period.tallies {
-    played[contestant] = @rating_after(contestant, opponents)
-  }
-
-  played
-}
-
-fn Ladder.rating_after(self, contestant: Id, opponents: Map<Id, Tally>) -> Rating {
-  claim is_fair_change(result, @rating(contestant), opponents, @settings)
-  claim respects_lowest(result, @rating(contestant), @settings.lowest_strength)
-  claim @rating(contestant).is_fixed()
-    or reaches_lowest(result, opponents, @settings.lowest_strength)
-
-  // Time passes for those who play too, but their opponents count as they began the period.
-  start = @rating(contestant)
-  own = after_absence(start, 1, @settings)
-  if own.is_fixed() { return own }
-
-  meetings = opponents.map((opponent, tally) => Meeting { opponent: @rating(opponent), tally })
-  after = judged(own, meetings, @settings.min_uncertainty, share_for(start, meetings, @settings))
-  held_up(after, own, opponents, @settings.lowest_strength)
 }
 
 // Places newcomers and provisional contestants from results that all came at once, so no time
@@ -319,23 +275,4 @@ pub fn Ladder.skip(edit self, periods: Size) {
   claim every id: Id { stays_if_fixed(@rating(id), (old self).rating(id)) }
 
   for _, edit rating in @ratings { rating = after_absence(rating, periods, @settings) }
-}
-
-// Only winning costs no strength, only losing adds none, and playing leaves nobody more uncertain
-// than absence would have, nor takes them below the floor.
-spec fn is_fair_change<Id: Key + Copy + Owned>(
-  after: Rating,
-  before: Rating,
-  opponents: Map<Id, Tally>,
-  settings: Settings,
-) -> Bool {
-  spec only_won = opponents.all((_, tally) => tally.has_only_wins())
-  spec only_lost = opponents.all((_, tally) => tally.has_only_losses())
-  spec if_absent = after_absence(before, 1, settings).uncertainty
-  (not only_won or after.strength >= before.strength)
-    and (not only_lost or after.strength <= before.strength)
-    and after.uncertainty <= if_absent
-    and after.uncertainty >= min(if_absent, settings.min_uncertainty)
-    and (settings.drift != 0.0 or after.uncertainty <= before.uncertainty)
-    and stays_if_fixed(after, before)
 }

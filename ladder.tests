@@ -1,6 +1,8 @@
 // Compares the ladder with a plain model, under settings other than the defaults. The model works
 // from a list of results, and shares only `judged` with the code, which judge.tests checks.
-import ./period { Outcome }
+import ./evidence { Meeting }
+import ./judge { judged }
+import ./period { Outcome, Tally }
 import ./rating { Strength }
 
 type Player = ann | bo | cy | di

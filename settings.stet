@@ -35,3 +35,12 @@ pub fn Settings.cautious_strength(self, rating: Rating) -> F64 {
 
   rating.strength - @caution * rating.uncertainty
 }
+
+// A contestant's rating among those of a ladder. Anyone who has none there has a newcomer's.
+internal fn Settings.rating_in<Id: Key + Copy + Owned>(
+  self,
+  ratings: Map<Id, Rating>,
+  contestant: Id,
+) -> Rating {
+  ratings.get(contestant) else @newcomer
+}
