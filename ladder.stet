@@ -1,11 +1,12 @@
 // Keeps a rating for each contestant, and updates them a period or a survey at a time.
 import json { Json }
 import ./judge { is_fair_change, rating_after, ratings_after }
-import ./lowest { held_up, reaches_lowest, respects_lowest }
+import ./lowest { reaches_lowest, respects_lowest }
 import ./period { Period }
 import ./rating { Rating, stays_if_fixed }
 import ./settings { Settings }
-import ./survey { Disconnected, Estimate, estimates_from, is_fair_placing, placed }
+import ./refusal { Disconnected }
+import ./survey { is_fair_placing, placed_ratings, results_between_yardsticks }
 import ./absence { after_absence, has_drifted, has_only_aged }
 import ./ranking { Ranking, Standing, has_lowest_last, is_ahead, is_best_first, is_cautious }
 
@@ -164,17 +165,6 @@ pub fn Ladder.rate(edit self, period: Period<Id>) {
   put_all(edit @ratings, played)
 }
 
-fn put_all<Id: Key + Copy + Owned>(edit ratings: Map<Id, Rating>, changes: Map<Id, Rating>) {
-  claim every id: Id {
-    identical(
-      ratings.get(id),
-      if changes.has(id) { changes.get(id) } else { (old ratings).get(id) },
-    )
-  }
-
-  for contestant, rating in changes { ratings[contestant] = rating }
-}
-
 // Places newcomers and provisional contestants from results that all came at once, so no time
 // passes. Anyone who is established is a yardstick, and isn't changed. Returns how many results
 // were left out because they were between two yardsticks.
@@ -211,53 +201,10 @@ pub fn Ladder.survey(edit self, results: Period<Id>) -> Int fails Disconnected<I
     }
   }
 
-  estimates = estimates_from(results, @ratings, @settings)
-  left_out = @results_between_yardsticks(results)
-  put_all(edit @ratings, @placed_ratings(results, estimates))
+  placed = placed_ratings(results, @ratings, @settings)
+  left_out = results_between_yardsticks(results, @ratings, @settings)
+  put_all(edit @ratings, placed)
   left_out
-}
-
-fn Ladder.placed_ratings(
-  self,
-  results: Period<Id>,
-  estimates: Map<Id, Estimate>,
-) -> Map<Id, Rating> {
-  claim every id: Id {
-    result.has(id) == (results.tallies.has(id) and @is_provisional(id))
-  }
-
-  claim every id, opponents in results.tallies {
-    if @is_provisional(id) {
-      is_fair_placing(result[id], @rating(id), opponents, @settings.min_uncertainty)
-        and reaches_lowest(result[id], opponents, @settings.lowest_strength)
-    }
-  }
-
-  claim every id, rating in result {
-    respects_lowest(rating, @rating(id), @settings.lowest_strength)
-  }
-
-  var ratings = Map<Id, Rating>()
-  for id, opponents in results.tallies {
-    if @is_provisional(id) {
-      after = placed(@rating(id), opponents, estimates[id], @settings.min_uncertainty)
-      ratings[id] = held_up(after, @rating(id), opponents, @settings.lowest_strength)
-    }
-  }
-
-  ratings
-}
-
-fn Ladder.results_between_yardsticks(self, results: Period<Id>) -> Int {
-  var sides = 0
-  for id, opponents in results.tallies {
-    if @is_provisional(id) { continue }
-    for opponent, tally in opponents {
-      if not @is_provisional(opponent) { sides += tally.games() }
-    }
-  }
-
-  sides / 2
 }
 
 // Lets some periods pass in which nobody played.
@@ -275,4 +222,15 @@ pub fn Ladder.skip(edit self, periods: Size) {
   claim every id: Id { stays_if_fixed(@rating(id), (old self).rating(id)) }
 
   for _, edit rating in @ratings { rating = after_absence(rating, periods, @settings) }
+}
+
+fn put_all<Id: Key + Copy + Owned>(edit ratings: Map<Id, Rating>, changes: Map<Id, Rating>) {
+  claim every id: Id {
+    identical(
+      ratings.get(id),
+      if changes.has(id) { changes.get(id) } else { (old ratings).get(id) },
+    )
+  }
+
+  for contestant, rating in changes { ratings[contestant] = rating }
 }

@@ -7,7 +7,7 @@ import ./ladder
 import ./period
 import ./rating
 import ./settings
-import ./survey
+import ./refusal
 import ./ranking
 
 pub type Ladder<Id: Key + Copy + Owned> = ladder.Ladder<Id>
@@ -26,4 +26,4 @@ pub type Outcome = period.Outcome
 pub type Tally = period.Tally
 pub type SameContestant = period.SameContestant
 
-pub type Disconnected<Id: Owned> = survey.Disconnected<Id>
+pub type Disconnected<Id: Owned> = refusal.Disconnected<Id>

@@ -1,5 +1,7 @@
 // Works out what a survey's results say of those in it, and the ratings that follow.
 import graph { Components }
+import ./lowest { held_up, reaches_lowest, respects_lowest }
+import ./refusal { Disconnected, refusal_of }
 import ./clusters { clusters_of, information_on, level_errors }
 import ./field { Entrant, Pairing, links_at, shifted, starting_leads }
 import ./likeliest { likeliest_shifts }
@@ -7,43 +9,88 @@ import ./period { Period, Tally }
 import ./rating { Rating, Uncertainty }
 import ./settings { Settings }
 
-// A survey that doesn't hang together would rank contestants whom nothing compares. These are the
-// groups that hold no yardstick. They and their members are in the order that they first appeared.
-pub data Disconnected<Id: Owned> { groups: List<List<Id>> }
-
-pub Disconnected<Id: Owned> is Shown {
-  fn text(self) -> Text {
-    if @groups.size == 1 {
-      return "a group in the survey has no result against anyone established, "
-        + "or against anyone on the ladder if nobody is established"
+// The new ratings of those whom the survey places. `ratings` are the whole ladder's. The lowest
+// strength applies last, to each rating by itself, so it changes nobody else's.
+pub fn placed_ratings<Id: Key + Copy + Owned>(
+  results: Period<Id>,
+  ratings: Map<Id, Rating>,
+  settings: Settings,
+) -> Map<Id, Rating> fails Disconnected<Id> {
+  claim if succeeds {
+    every id: Id {
+      result.has(id) == (results.tallies.has(id) and not is_yardstick(id, ratings, settings))
     }
-
-    "{@groups.size} groups in the survey have no result against each other or anyone established"
   }
+
+  claim if succeeds {
+    every id, opponents in results.tallies {
+      spec before = settings.rating_in(ratings, id)
+      if not is_yardstick(id, ratings, settings) {
+        is_fair_placing(result[id], before, opponents, settings.min_uncertainty)
+          and reaches_lowest(result[id], opponents, settings.lowest_strength)
+      }
+    }
+  }
+
+  claim if succeeds {
+    every id, rating in result {
+      respects_lowest(rating, settings.rating_in(ratings, id), settings.lowest_strength)
+    }
+  }
+
+  ids = results.contestants()
+  field = field_of(results, ratings, settings)
+  clusters = clusters_of(field)
+  if refusal_of(ids, field, clusters, ratings, settings) is some(refusal) { fail refusal }
+
+  estimates = estimates_from(ids, field, clusters)
+  var new_ratings = Map<Id, Rating>()
+  for id, opponents in results.tallies {
+    if not is_yardstick(id, ratings, settings) {
+      before = settings.rating_in(ratings, id)
+      after = placed(before, opponents, estimates[id], settings.min_uncertainty)
+      new_ratings[id] = held_up(after, before, opponents, settings.lowest_strength)
+    }
+  }
+
+  new_ratings
+}
+
+// How many results the survey leaves out.
+pub fn results_between_yardsticks<Id: Key + Copy + Owned>(
+  results: Period<Id>,
+  ratings: Map<Id, Rating>,
+  settings: Settings,
+) -> Int {
+  var sides = 0
+  for id, opponents in results.tallies {
+    if not is_yardstick(id, ratings, settings) { continue }
+    for opponent, tally in opponents {
+      if is_yardstick(opponent, ratings, settings) { sides += tally.games() }
+    }
+  }
+
+  sides / 2
+}
+
+fn is_yardstick<Id: Key + Copy + Owned>(
+  id: Id,
+  ratings: Map<Id, Rating>,
+  settings: Settings,
+) -> Bool {
+  not settings.is_provisional(settings.rating_in(ratings, id))
 }
 
 // How far a contestant's strength moves, what the survey tells of it, as one over a variance, and
 // how far their cluster is left from the level that its results against yardsticks show.
-pub data Estimate { shift: F64, information: F64, level_error: F64 }
+type Estimate { shift: F64, information: F64, level_error: F64 }
 
-// Gives an estimate for everyone in the survey. `ratings` are those of the whole ladder.
-pub fn estimates_from<Id: Key + Copy + Owned>(
-  results: Period<Id>,
-  ratings: Map<Id, Rating>,
-  settings: Settings,
-) -> Map<Id, Estimate> fails Disconnected<Id> {
-  ids = results.contestants()
-  field = field_of(results, ratings, settings)
-  clusters = clusters_of(field)
-  adrift = groups_without_yardstick(field, clusters)
-
-  // If nobody is established, one group can set the level, unless it has no tie to the ladder.
-  is_anyone_established = ratings.any((_, rating) => not settings.is_provisional(rating))
-  are_all_strangers = not ratings.is_empty() and not ids.any(id => ratings.has(id))
-  if adrift.size > if is_anyone_established or are_all_strangers { 0 } else { 1 } {
-    fail Disconnected<Id> { groups: adrift.map(group => group.map(at => ids[at])) }
-  }
-
+// `ids` are those of the field, in its order.
+fn estimates_from<Id: Key + Copy + Owned>(
+  ids: [Id],
+  field: [Entrant],
+  clusters: Components,
+) -> Map<Id, Estimate> {
   shifts = likeliest_shifts(field)
   leads = shifted(field, starting_leads(field), shifts)
   information = information_on(field, clusters, links_at(field, leads))
@@ -70,25 +117,15 @@ fn field_of<Id: Key + Copy + Owned>(
   var places = Map<Id, Size>()
   for at, id in results.contestants() { places[id] = at }
 
-  results.tallies.map((id, opponents) => {
-    start = ratings.get(id) else settings.newcomer
-    Entrant {
-      start,
-      is_yardstick: not settings.is_provisional(start),
-      pairings: opponents.map((opponent, tally) => Pairing { opponent: places[opponent], tally }),
-    }
+  results.tallies.map((id, opponents) => Entrant {
+    start: settings.rating_in(ratings, id),
+    is_yardstick: is_yardstick(id, ratings, settings),
+    pairings: opponents.map((opponent, tally) => Pairing { opponent: places[opponent], tally }),
   })
 }
 
-// A cluster that met no yardstick is a whole group, since nothing else could join it to another.
-fn groups_without_yardstick(field: [Entrant], clusters: Components) -> List<List<Int>> {
-  clusters.to_lists().filter(members => members.all(at => {
-    not field[at].is_yardstick and not field[at].pairings.any(it => field[it.opponent].is_yardstick)
-  }))
-}
-
 // The survey never takes the uncertainty below `floor`, and leaves alone one that's below it.
-pub fn placed<Id: Key + Copy + Owned>(
+fn placed<Id: Key + Copy + Owned>(
   before: Rating,
   opponents: Map<Id, Tally>,
   estimate: Estimate,
