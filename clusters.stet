@@ -60,15 +60,14 @@ fn ties_to_yardsticks(field: [Entrant], clusters: Components, links: [List<Link>
 
 // How far the starting ratings hold each cluster from the level that its results against yardsticks
 // show. This is D in NOTES.md. With no such results, nothing shows the level to be wrong.
+// It's 0 too for someone who met only yardsticks.
 pub fn level_errors(field: [Entrant], clusters: Components, leads: Leads) -> List<F64> {
   var results = List.filled(clusters.count, List<(F64, Tally)>())
   for at, entrant in field {
-    // A cluster of one is a yardstick, or met only yardsticks, so no crowd holds it back.
-    cluster = clusters.labels[at]
-    if clusters.members(cluster).size == 1 { continue }
+    if entrant.is_yardstick or entrant.met_only_yardsticks(field) { continue }
     for nth, pairing in entrant.pairings {
       if field[pairing.opponent].is_yardstick {
-        results[cluster].push((leads[at][nth], pairing.tally))
+        results[clusters.labels[at]].push((leads[at][nth], pairing.tally))
       }
     }
   }

@@ -16,6 +16,11 @@ pub fn Entrant.leeway(self) -> F64 {
   if @is_yardstick { 0.0 } else { @start.uncertainty }
 }
 
+// Nobody else's results bear on such an entrant, and no crowd holds them back.
+pub fn Entrant.met_only_yardsticks(self, field: [Entrant]) -> Bool {
+  @pairings.all(pairing => field[pairing.opponent].is_yardstick)
+}
+
 // For each entrant, how many points ahead they are in each of their pairings.
 pub type Leads = List<List<F64>>
 

@@ -20,11 +20,11 @@ type Point { position: List<F64>, leads: Leads }
 // How far each entrant's strength moves, in points.
 pub fn likeliest_shifts(field: [Entrant]) -> List<F64> {
   var shifts = search(field)
-  if tolerance_for(shifts) == close_enough { return shifts }
+  if not has_huge_shift(shifts) { return shifts }
 
   // A huge shift ended the search early for everyone, even for those whom it has no bearing on.
   for at, entrant in field {
-    if not entrant.is_yardstick and entrant.pairings.all(it => field[it.opponent].is_yardstick) {
+    if not entrant.is_yardstick and entrant.met_only_yardsticks(field) {
       shifts[at] = search(field_around(entrant, field))[0]
     }
   }
@@ -32,8 +32,11 @@ pub fn likeliest_shifts(field: [Entrant]) -> List<F64> {
   shifts
 }
 
-// A float can't hold a shift of many billions as closely as `close_enough`.
-fn tolerance_for(shifts: [F64]) -> F64 { max(close_enough, 1e-14 * largest(shifts)) }
+// How closely floats as large as these shifts can be found, in points.
+fn float_resolution(shifts: [F64]) -> F64 { 1e-14 * largest(shifts) }
+
+// A shift of over a billion points can't be found as closely as `close_enough`.
+fn has_huge_shift(shifts: [F64]) -> Bool { float_resolution(shifts) > close_enough }
 
 // A field of just this entrant, and then the yardsticks that they met. Those don't move, so they
 // need no pairings.
@@ -53,24 +56,24 @@ fn search(field: [Entrant]) -> List<F64> {
   loop {
     step = newton_step(point.slope(field), links_at(field, point.leads), leeways)
     length = largest(times(leeways, step))
-    if length <= tolerance_for(times(leeways, point.position)) {
+    if length <= max(close_enough, float_resolution(times(leeways, point.position))) {
       return times(leeways, moved(point.position, 1.0, step))
     }
 
     // Far from the peak, a whole step can overshoot it.
-    var share = 1.0, next = point.after(share, step, field)
-    while share * length > safe_step and exact_dot(next.slope(field), step) < 0.0 {
-      share /= 2.0
-      next = point.after(share, step, field)
+    var fraction = 1.0, next = point.after(fraction, step, field)
+    while fraction * length > safe_step and exact_dot(next.slope(field), step) < 0.0 {
+      fraction /= 2.0
+      next = point.after(fraction, step, field)
     }
 
     point = next
   }
 }
 
-fn Point.after(self, share: F64, step: [F64], field: [Entrant]) -> Point {
-  shifts = List.filled_by(field.size, at => share * step[at] * field[at].leeway())
-  Point { position: moved(@position, share, step), leads: shifted(field, @leads, shifts) }
+fn Point.after(self, fraction: F64, step: [F64], field: [Entrant]) -> Point {
+  shifts = List.filled_by(field.size, at => fraction * step[at] * field[at].leeway())
+  Point { position: moved(@position, fraction, step), leads: shifted(field, @leads, shifts) }
 }
 
 // The slope of the log of the likelihood: the pull of the results, less that of the start.
