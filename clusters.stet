@@ -4,8 +4,8 @@
 // only be as sure of its level as its own results against yardsticks make it.
 import graph { Components, Graph }
 import math { exact_sum }
-import ./field { Entrant, Leads, Link }
 import ./evidence { shown_shift }
+import ./field { Entrant, Leads, Link }
 import ./period { Tally }
 
 // Clusters and their members are in the field's order. Each yardstick is a cluster by itself.

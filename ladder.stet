@@ -1,14 +1,14 @@
 // Keeps a rating for each contestant, and updates them a period or a survey at a time.
 import json { Json }
+import ./absence { after_absence, has_drifted, has_only_aged }
 import ./judge { is_fair_change, rating_after, ratings_after }
 import ./lowest { reaches_lowest, respects_lowest }
 import ./period { Period }
-import ./rating { Rating, stays_if_fixed }
-import ./settings { Settings }
-import ./refusal { Disconnected }
-import ./survey { is_fair_placing, placed_ratings, results_between_yardsticks }
-import ./absence { after_absence, has_drifted, has_only_aged }
 import ./ranking { Ranking, Standing, has_lowest_last, is_ahead, is_best_first, is_cautious }
+import ./rating { Rating, stays_if_fixed }
+import ./refusal { Disconnected }
+import ./settings { Settings }
+import ./survey { is_fair_placing, placed_ratings, results_between_yardsticks }
 
 pub type Ladder<Id: Key + Copy + Owned> {
   pub readonly settings: Settings,

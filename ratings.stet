@@ -5,10 +5,10 @@ pub module
 
 import ./ladder
 import ./period
-import ./rating
-import ./settings
-import ./refusal
 import ./ranking
+import ./rating
+import ./refusal
+import ./settings
 
 pub type Ladder<Id: Key + Copy + Owned> = ladder.Ladder<Id>
 pub type Ranking<Id: Owned> = ranking.Ranking<Id>

@@ -1,16 +1,15 @@
 // Works out what a survey's results say of those in it, and the ratings that follow.
 import graph { Components }
-import ./lowest { held_up, reaches_lowest, respects_lowest }
-import ./refusal { Disconnected, refusal_of }
 import ./clusters { clusters_of, information_on, level_errors }
 import ./field { Entrant, Pairing, links_at, shifted, starting_leads }
 import ./likeliest { likeliest_shifts }
+import ./lowest { held_up, reaches_lowest, respects_lowest }
 import ./period { Period, Tally }
 import ./rating { Rating, Uncertainty }
+import ./refusal { Disconnected, refusal_of }
 import ./settings { Settings }
 
-// The new ratings of those whom the survey places. `ratings` are the whole ladder's. The lowest
-// strength applies last, to each rating by itself, so it changes nobody else's.
+// The new ratings of those whom the survey places. `ratings` are the whole ladder's.
 pub fn placed_ratings<Id: Key + Copy + Owned>(
   results: Period<Id>,
   ratings: Map<Id, Rating>,
@@ -48,8 +47,7 @@ pub fn placed_ratings<Id: Key + Copy + Owned>(
   for id, opponents in results.tallies {
     if not is_yardstick(id, ratings, settings) {
       before = settings.rating_in(ratings, id)
-      after = placed(before, opponents, estimates[id], settings.min_uncertainty)
-      new_ratings[id] = held_up(after, before, opponents, settings.lowest_strength)
+      new_ratings[id] = rating_from(before, opponents, estimates[id], settings)
     }
   }
 
@@ -122,6 +120,21 @@ fn field_of<Id: Key + Copy + Owned>(
     is_yardstick: is_yardstick(id, ratings, settings),
     pairings: opponents.map((opponent, tally) => Pairing { opponent: places[opponent], tally }),
   })
+}
+
+// The lowest strength applies last, to each rating by itself, so it changes nobody else's.
+fn rating_from<Id: Key + Copy + Owned>(
+  before: Rating,
+  opponents: Map<Id, Tally>,
+  estimate: Estimate,
+  settings: Settings,
+) -> Rating {
+  claim is_fair_placing(result, before, opponents, settings.min_uncertainty)
+  claim respects_lowest(result, before, settings.lowest_strength)
+  claim reaches_lowest(result, opponents, settings.lowest_strength)
+
+  after = placed(before, opponents, estimate, settings.min_uncertainty)
+  held_up(after, before, opponents, settings.lowest_strength)
 }
 
 // The survey never takes the uncertainty below `floor`, and leaves alone one that's below it.
