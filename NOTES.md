@@ -27,12 +27,16 @@
   - So v is 1/P with no yardstick, is 1/Y for someone who only met yardsticks, and is never less than T. Nobody else's starting uncertainty counts, so a crowd of newcomers can't vouch for itself.
   - D is how far their cluster is held from its level: the points that all of its members would have to move together, from their strengths after the survey, for its expected score against yardsticks to be the one that it got. That's before any lowest strength applies. D is 0 with no yardstick, and for someone who met only yardsticks, whatever their record. Otherwise it's infinite if the cluster won every vote against yardsticks or lost every one, which leaves the uncertainty at u.
 - If a survey moves anyone by more than a trillion points, the strengths of those who met others whom it places may be off by more than 0.01.
+- A refused survey's groups, and their members, are in the order that they first appeared.
 - Wins and losses are counted in the period only. The ladder keeps no lifetime record.
 - Beyond the limits of rule 6, wins against unknown opponents can move a rating further. A newcomer who beats five opponents rated 1600 reaches 1939 if they're ± 30, and 1965 if they're ± 350. One win can do the same to a contestant whose own uncertainty is over 400.
 - Results that end at the lowest strength all move a rating equally, however surprising they were.
+- Equally well-known camps, up to ± 110, never pass the odds that they scored in a busy period.
+- With the default settings, entries who began level at up to ± 350, and met only the same yardsticks as often, are in the order of their wins in each list of the ranking.
+- Among like opponents, one more win in a period never costs strength.
 - Strength isn't conserved. In a game between an uncertain contestant and a well-known one, the first moves further.
 - In a period, two contestants tie exactly if they began level, met the same opponents as often, and scored the same against each set of opponents who are equally well known and were met equally often. So do newcomers with the same points in a round robin, in a survey too.
-- Contestants who tie in the ranking are listed in the order that they joined, except that a removal moves the last one into the gap.
+- Contestants who tie in the ranking are listed in the order of `contestants()`. That's the order that they joined, except that a removal moves the last one into the gap. Those at the lowest strength all tie, whatever their cautious strengths, which may be below it.
 - `min_uncertainty` applies to the uncertainty after the drift, so results leave alone one that's still below it then. The drift leaves alone one that was set above a newcomer's.
 - The ladder doesn't remember periods, so one that's rated twice counts twice. A survey that's submitted twice counts twice for those who were still provisional after the first time.
 - A strength has to be finite. An uncertainty, a drift or a caution has to be from 0 to 1,000,000, which keeps the arithmetic finite.

@@ -1,7 +1,8 @@
 # ratings
-A Stet package that folds wins, losses and draws into strength ratings, for game ladders, taste tests and photo comparisons. It keeps two numbers for each contestant: a strength, and an uncertainty that shrinks with evidence and grows with absence.
+This Stet package turns wins, losses and draws into ratings, for game ladders, taste tests and photo comparisons. It keeps two numbers for each contestant: a *strength*, and an *uncertainty* that shrinks with evidence and grows with absence. From those it gives the odds for any pairing, and a ranking that lists contestants apart, as *provisional*, until enough is known to call them *established*.
 
-Add it to your project with `stet add PATH_TO_THIS_FOLDER local/ratings`.
+## Rating a ladder
+Add the package to your project with `stet add PATH_TO_THIS_FOLDER local/ratings`. Collect some results in a `Period`, and have a `Ladder` rate it. Five to ten results for each contestant in a period work well.
 
 ```stet
 import json
@@ -24,17 +25,51 @@ fn main() {
   }
 
   saved = json.encode(ladder)
-  ladder = json.decode<Ladder<Text>>(saved)
+  ladder = json.decode_strict<Ladder<Text>>(saved)
   Console.print("{ladder.is_provisional("Ann")}")  // true
 }
 ```
 
-A contestant's id can be any Map key that owns its data, such as a Text, an Int or your own variant. [demo/main.stet](demo/main.stet) runs a club's season, and `stet run demo/main.stet` builds and runs it.
+A contestant's id can be any Map key that owns its data, such as a Text, an Int or your own variant. For a longer example, `stet run demo/main.stet` runs a club's season.
+
+The model is Mark Glickman's Glicko system, and for a few games the answers are close to Glicko's. That can overshoot by thousands of points in a busy period, so this package solves for the likeliest strength, discounts rematches against an uncertain opponent, and allows for the opponents' ratings moving too. [NOTES.md](NOTES.md) has the exact rules.
+
+## Calls
+| On a `Period` | What it does |
+|-|-|
+| `add(a, outcome, b)` | Records that `a` `:beat`, `:lost_to` or `:drew_with` `b`. It fails with `SameContestant` if they're the same. |
+| `tally(a)`, `head_to_head(a, b)` | Count the wins, losses and draws of `a` in this period. |
+| `contestants()` | Lists those who have a result. |
+
+| On a `Ladder` | What it does |
+|-|-|
+| `rate(period)` | Folds in a period, and adds any new contestants. Everyone gets the period's drift, and their results are then judged against the ratings that their opponents began it with. |
+| `survey(period)` | Places contestants from results that all came at once (see [Surveys](#surveys)). |
+| `skip(n)` | Lets `n` periods pass in which nobody played. |
+| `rating(a)` | Returns a `strength` and an `uncertainty`. Anyone unknown has a newcomer's. |
+| `win_probability(a, b)` | Returns the chance that `a` beats `b`, where a draw counts as half a win. |
+| `ranking()` | Returns two lists, `established` and `provisional`, each with the highest cautious strength first. |
+| `is_provisional(a)`, `has(a)`, `contestants()` | Say who is too uncertain to rank, and who is on the ladder. |
+| `set_rating(a, rating)`, `remove(a)` | Bring in a rating from elsewhere, or forget a contestant. A rating with an uncertainty of 0 is *fixed*, as for a bot, and neither results nor time change it. |
+
+## Settings
+Pass any of these to `new`. For example, `Ladder<Text>.new(Settings { drift: 0.0, min_uncertainty: 0.0 })` suits things that never change, such as photos. Points are Elo's, so a lead of 400 means odds of ten to one, and an uncertainty is a standard deviation.
+
+| Setting | Default | Meaning |
+|-|-|-|
+| `newcomer` | 1500 ± 350 | Everyone starts here. Absence never makes anyone more uncertain than this. |
+| `drift` | 20 | A strength wanders this far in a period. Each period adds its square to the uncertainty's, whether the contestant plays or not. |
+| `min_uncertainty` | 30 | Results take nobody's uncertainty below this, so that a regular's rating can still move. |
+| `provisional_above` | 110 | Anyone more uncertain is provisional. It has to be at least `min_uncertainty`, and below a newcomer's. |
+| `caution` | 2 | A *cautious strength* is the strength less this many uncertainties. |
+| `lowest_strength` | none | Results take nobody's strength below this. It has to be finite, and no more than a newcomer's. |
+
+Building settings or a rating that's out of range panics, and reading them from JSON fails with the reason. A saved ladder keeps its settings, so an early one may have the old default drift of 35, and no lowest strength.
+
+**With a lowest strength,** anyone whom a period or a survey would leave below it comes out at exactly that strength, with the uncertainty that they'd have had anyway. No debt is remembered, so their next win lifts them. In each of the ranking's lists, those at or below it come last, by strength alone, so losing there is no way up. `set_rating` can put someone below it, and the next period or survey lifts them to it. But they keep their strength if they're fixed, absent or a yardstick, or only lost.
 
 ## Surveys
-**Use a survey when the votes all come at once,** as in a tasting or a photo contest, or to place a batch of new entries among those that you know. **Use periods when results keep coming,** and strengths may change. A survey never changes anyone who is established, so later votes among the established belong in periods.
-
-A survey's results are collected in a `Period` too:
+**Use a survey when the votes all come at once,** as in a tasting, or to place new entries among those that you know. Use periods when results keep coming.
 
 ```stet
 import local/ratings { Ladder, Period }
@@ -60,135 +95,60 @@ fn main() {
 }
 ```
 
-**Who is placed.** Anyone who is established when the survey begins, fixed ratings included, is a *yardstick*, and counts at the strength that it holds. Everyone else in it is *placed*, starting from their rating or a newcomer's. Results between two yardsticks are left out. No time passes, so nobody drifts.
+Anyone who is established when the survey begins is a *yardstick*, and keeps their rating. Results between two yardsticks are left out, and the call returns their count. Everyone else is *placed*, at the strengths that are likeliest together, to within 0.01, given the results and their starting ratings. A draw is half a win, rematches count in full, nobody is held back, and no time passes.
 
-**Strengths** are the ones that are likeliest together, to within 0.01, given all of the results and the starting ratings. A draw is half a win and half a loss, rematches count in full, and nobody is held back. Any `lowest_strength` applies afterward.
+With no yardstick, an uncertainty says how well a contestant is placed within the survey. With yardsticks, it also covers how well their group is tied to them, so votes among newcomers can't make up for an uncertain yardstick, or for few votes against one.
 
-**Uncertainties** never rise, and the floor applies. With no yardstick, one says how well a contestant is placed within that field. With yardsticks, it also covers how well the group is tied to them, so votes among newcomers can't make up for an uncertain yardstick, or for hardly any results against one. And it covers how far the starting ratings hold the group from the level that its votes against yardsticks show, up to the uncertainty that the contestant began with. That last part doesn't apply to someone who met only yardsticks, whose uncertainty is just what their starting rating and their votes give: a newcomer who goes 10-0 against a yardstick at 1500 ± 0 is 1962 ± 188. NOTES.md has the exact rule, which has four limits:
-- Where two parts of a group are joined by few results, or by a long chain, the uncertainties may be too small. Two pairs with 1,000 votes each are all ± 30, even if just one vote compares the pairs. So spread the comparisons around.
-- If a large batch meets the yardsticks through just one member, who has far more votes against them than within the batch, the rest may look too sure. With 2,000 votes against a yardstick at 1900 and 398 within a batch of 200 who are all at that level, the rest are 1748 ± 31. So spread the votes against yardsticks over many members.
-- A contestant who wins or loses every vote may stay provisional however many there are, since nothing says how far from the rest it is.
-- A group of two or more, joined by votes among themselves, that wins or loses every vote against yardsticks stays as uncertain as it began. **Such a group can rank low for it,** even below entries with worse records. Two newcomers who each go 10-0 against that yardstick and draw once with each other are 1962 ± 350, and come after one who goes 4-4. So include a yardstick of about the group's level.
+**A survey has to hang together.** A *group* is all those who are joined by a chain of results. If anyone on the ladder is established, every group must hold a yardstick. If nobody is, there must be only one group, and unless the ladder is empty, it must hold someone who's already on it. An empty survey is accepted.
 
-**To place a batch that's unusually strong or weak, start it near its level.** Many starting ratings of 1500 outweigh a few votes against yardsticks. If 200 newcomers are all level with a yardstick at 1900, and 40 votes show it, they come out at about 1554, and stay provisional. So before the survey, give each one your guess at the batch's level with a newcomer's uncertainty, as in `ladder.set_rating(entry, Rating { strength: 1850.0, uncertainty: 350.0 })`. If the batch still comes out provisional, set its ratings again from a better guess and submit the same votes, or collect more votes against yardsticks.
+Otherwise the survey fails with `Disconnected` and changes nothing. Its `groups` are those that hold no yardstick. Add a comparison for each, and submit it again. To catch just this failure, name it, as in `type Refusal = Disconnected<Text>` and `catch Refusal { groups } { … }`.
 
-**A survey has to hang together.** A *group* is all those who are joined by a chain of results. If anyone on the ladder is established, every group must hold a yardstick. If nobody is, there must be only one group, and unless the ladder is empty, it must hold someone who's already on it. Otherwise the survey fails with `Disconnected` and changes nothing. Its `groups` are those that hold no yardstick, and they and their members are in the order that they first appeared. Add a comparison for each, and submit the survey again. An empty survey is accepted. To catch just this failure among others, give it a name, as in `type Refusal = Disconnected<Text>` and `catch Refusal { groups } { … }`.
+## Limits, and what to do about them
+### Over many periods
+- **Ratings are only as accurate as the drift allows.** Set `drift` to how far strengths really wander. If that's 35, and everyone plays eight random opponents in each period, then after 50 periods ratings are typically 85 points off, and about 95% of the true strengths are within two uncertainties.
+- **Pairing players by rating stretches the ladder.** The figures for accuracy are for random pairs. If players meet their neighbors, and their strengths don't change, a true gap of 300 reads as about 350 after 100 periods. After 400 it reads as 460, and only half of the true strengths are within two uncertainties. Pair half of the games at random, and it reads as about 330 then.
+- **A lowest strength makes the whole ladder creep upward.** Those who are held up look stronger than they are, so beating them earns too much, and that spreads to everyone. Take 100 players from 1000 to 1990, with eight games each in a period. A lowest strength of 1200 takes their mean from 1500 to about 1540 after 10 periods, 1575 after 50 and 1690 after 400. So set it well below your weakest players, or leave it out.
+- **Drift can keep light players provisional.** A game that says little can even leave someone less sure than before. By default, one even game a period against a well-known opponent establishes a newcomer in 11 periods. With a drift of 35, two equals who meet once a period stay provisional for good. Give them more games, or raise `provisional_above`.
+- **No call changes a ladder's settings.** Make a new ladder, and copy each rating with `set_rating`. If you edit a saved ladder by hand, open it with `json.decode_strict`, which refuses a misspelled setting. `json.decode` ignores one.
 
-A million votes among 20,000 photos take about 3 seconds and 400 MB, and the hardest pairings that were tried took under 10 seconds. Starting ratings that say almost nothing slow down long chains and unanimous votes: with newcomers at ± 10,000 those take up to about half a minute, and at ± 1,000,000 several minutes or more.
+### In a busy period
+Someone with more than five games in a period may be *held back*, since their opponents are moving too. Among equals, they go about half the way to what their results show, and against fixed ratings they can go all the way. **Several shorter periods are the remedy,** unless another is given.
+- **Results against unknown opponents say little, however many there are.** Two colas stay provisional after one period of 10,000 votes, where a survey would establish them. Two rivals' lopsided odds settle slowly: a true 99% reads as 88% at first, and is within a point from the 12th period.
+- **Easy wins can lower the outcome.** Someone at 1500 ± 100 who goes 40-10 against a bot at 1700 reaches 1837. If they also beat 100 players at 1000 ± 150 in that period, they're held back more, and reach 1773.
+- **A sixth game can leave a rating less sure than five did,** if both sides are over ± 150.
+- **Anyone back from a long gap may be held back, and stay provisional.** Two camps that meet once a year on a daily ladder get about the right odds from their second contest, but come out of each later one at ± 247. Use a survey for such a contest, with some results against anyone who is still established.
+- **The first period can overshoot,** since newcomers are never held back, and `is_provisional` may not warn of it. Between two new camps who only play each other, as solvers and puzzles do, a true 75% first reads as about 95%. If one camp is then much better known, as with 20 against 500, it next reads as 59%. Don't rely on such odds until the fourth period.
 
-## Calls
-| On a `Period` | What it does |
-|-|-|
-| `add(a, outcome, b)` | Records that `a` `:beat`, `:lost_to` or `:drew_with` `b`. It fails with `SameContestant` if they're the same. |
-| `tally(a)`, `head_to_head(a, b)` | Count the wins, losses and draws of `a` in this period. |
-| `contestants()` | Lists those who have a result. |
+### In a survey
+- **It never changes anyone who is established.** Rate later votes among them in periods.
+- **A batch that's unusually strong or weak is held near its starting ratings.** If 40 votes show 200 newcomers to be level with a yardstick at 1900, they come out at about 1554. Their uncertainties allow for that, so they stay provisional. First give each one your guess at the batch's level, as in `ladder.set_rating(entry, Rating { strength: 1850.0, uncertainty: 350.0 })`. If they're still provisional, set a better guess and submit the same votes, or collect more against yardsticks.
+- **A batch that meets the yardsticks through one member may look too sure.** If one of 200 at 1900 has 2,000 votes against a yardstick there, and 398 within the batch, the rest are 1748 ± 31. Spread those votes over many members.
+- **Parts that are joined by few results, or by a long chain, may look too sure.** Two pairs with 1,000 votes each are all ± 30, even if just one vote compares the pairs. Spread the comparisons around.
+- **Someone who wins or loses every vote may stay provisional,** since nothing says how far from the rest they are. Give them an opponent of about their level.
+- **Two or more who met each other, and won or lost every vote against yardsticks, stay as uncertain as they began,** and can rank low for it. A newcomer who goes 10-0 against a yardstick at 1500 ± 0 is 1962 ± 188. Two who do that and also draw with each other are 1962 ± 350, and come after one who goes 4-4. Include a yardstick of about their level.
 
-| On a `Ladder` | What it does |
-|-|-|
-| `rate(period)` | Folds in a period. New contestants join, every rating that isn't fixed gets the period's drift, and results then move and narrow the ratings of those who played. |
-| `survey(period)` | Places newcomers and provisional contestants from results that all came at once, and returns how many results were left out. It fails with `Disconnected` if they don't hang together. |
-| `skip(n)` | Lets `n` periods pass in which nobody played. |
-| `rating(a)` | Returns a `strength` and an `uncertainty`. Anyone unknown has a newcomer's. |
-| `win_probability(a, b)` | Returns the chance that `a` beats `b`, where a draw counts as half a win. |
-| `ranking()` | Returns two lists, `established` and `provisional`, each with the highest cautious strength first, except that anyone at or below a `lowest_strength` comes last. |
-| `is_provisional(a)`, `has(a)`, `contestants()` | Say who is too uncertain to rank, and who is on the ladder. |
-| `set_rating(a, rating)`, `remove(a)` | Bring in a rating from elsewhere, or forget a contestant. A rating with an uncertainty of 0 is fixed, as for a bot or a reference sample. |
-
-## Settings
-Pass any of these to `new`, as in `Ladder<Text>.new(Settings { drift: 0.0, min_uncertainty: 0.0 })`, which suits things that never change, such as photos. Points are Elo's, so a lead of 400 means odds of ten to one, and an uncertainty is a standard deviation.
-
-| Setting | Default | Meaning |
-|-|-|-|
-| `newcomer` | 1500 ± 350 | Where everyone starts. Absence never makes anyone more uncertain than this. |
-| `drift` | 20 | How far a strength wanders in a period. Each period adds its square to the uncertainty's, whether the contestant plays or not. |
-| `min_uncertainty` | 30 | Results take nobody below this, so that a regular's rating can still move. |
-| `provisional_above` | 110 | Anyone more uncertain is provisional. It has to be at least `min_uncertainty`, and below a newcomer's. |
-| `caution` | 2 | A cautious strength is the strength less this many uncertainties. |
-| `lowest_strength` | none | Results take nobody's strength below this. It has to be finite, and no more than a newcomer's. |
-
-Building settings or a rating that's out of range panics. Reading them from JSON fails with the reason instead.
-
-### A lowest strength
-With `Settings { lowest_strength: 1200.0 }`, a period or a survey is worked out as usual, and anyone who would come out below 1200 comes out at exactly 1200, with the uncertainty that they'd have had anyway. That's their real strength from then on. No debt is remembered, so their next win lifts them. A cautious strength may still be lower. The setting is saved with the ladder, and one that was saved without it opens with none.
-
-In each of the ranking's two lists, anyone at or below the lowest strength comes after everyone above it, so losing there is no way up. They go by strength alone, highest first, and ties are in the order of `contestants()`.
-
-**Those who are held up by it look stronger than they are, so beating them earns too much.**
-
-`set_rating` takes a rating as given, even below the lowest strength. The next period or survey that rates that contestant lifts them to it, however busy it is, with two exceptions:
-- A fixed rating, a yardstick and anyone who is absent keep their strength.
-- So does anyone who only lost, since losing never adds strength.
-
-## How it rates a period
-The model is that of Mark Glickman's Glicko system, and for a few games the answers are close to Glicko's too. Its formula can overshoot by thousands of points in a busy period, so this package solves for the most likely strength, discounts rematches against an uncertain opponent, and allows for the opponents' ratings moving too.
-
-Results against unknown opponents say little, however many there are, so **submit your results in several periods and not in one**, or else as a survey. Five to ten results for each contestant in a period works well. Two colas stay provisional after one period of 10,000 votes.
-
-**Time passes for those who play too.** They first get the period's drift, just as absence would give it, and their results are then judged against the ratings that their opponents held when the period began. So a game that says little can leave someone more uncertain than before, though never more than absence would have. Set `drift` to how far strengths really wander. If that's 35 points a period and everyone plays eight games in each, then after 50 periods ratings are typically about 85 points off, and about 95% of the true strengths are within two uncertainties.
-
-**A larger drift can keep light players provisional.** With the default, one even game a period against a well-known opponent establishes a newcomer in 11 periods. With 35, two equals who meet once a period stay provisional for good. A saved ladder keeps the drift that it was saved with, which is 35 if it has an earlier version's default.
-
-**A busy period may move a rating only part of the way.** If two camps only play each other, as solvers and puzzles do, each is judged against the other's old ratings, so the odds would swing if both corrected the whole error. Someone with more than five games in a period therefore takes only their share. Among equals, that's about half the way to what their results show, and against fixed ratings there's no limit. Their uncertainty narrows less to match, so if both sides are over ± 150, a sixth game in a period can leave a rating less sure than five did. NOTES.md has the exact rule.
-
-**Anyone back from a long gap may be held back in a busy period, and may stay provisional.** Two camps that meet once a year on a daily ladder get about the right odds from their second contest, but come out of each later one at ± 247, however many games they play. **So use a survey for such a contest.** The gap has left them provisional, and a survey places them all at once. If anyone on the ladder is still established, it needs some results against them too.
-
-**The first period can still overshoot,** since newcomers are never held back: their own results can't tell a camp from a round robin. `is_provisional` may not warn of it, so don't rely on the odds between two new camps until the fourth period. If one camp is then much better known, the second period errs the other way, by less. This is what a true 75% reads as, for camps of newcomers under the default settings:
-
-| Camps | Games for each pair in a period | First four periods |
-|-|-|-|
-| 20 and 20 | 200 | 95%, 75%, 75%, 75% |
-| 1,000 and 1,000 | 1 | 96%, 75%, 75%, 75% |
-| 500 and 20 | 48 | 95%, 59%, 75%, 75% |
-
-Two rivals' odds settle quickly unless they're lopsided: a true 99% reads as 88% at first, and is within a point from the 12th period.
-
-A period takes memory for each pair that met, and `rate` visits everyone on the ladder. Simulating and rating a million games among 20,000 players takes about a second. Fifty million among a million players take about 100 seconds and 1 GB.
+### Time and memory
+- **A period takes memory for each pair that met, and `rate` visits everyone on the ladder.** Simulating and rating a million games among 20,000 players takes about a second, and fifty million among a million take about 100 seconds and 1 GB. Remove those who have left.
+- **Very uncertain starting ratings slow a survey down.** A million votes among 20,000 photos take about 3 seconds and 400 MB, and under 10 seconds for the hardest pairings that were tried. But long chains and unanimous votes take up to half a minute with newcomers at ± 10,000, and several minutes or more at ± 1,000,000. Keep a newcomer's uncertainty in the hundreds.
 
 ## What's proved
-The proofs are for Text ids and any settings, and they allow for the rounding of floats. They don't show that a call finishes without a panic. **They limit what results can do to a rating, but that it's the right rating is only tested.**
-
-**Results, in a period or a survey**
+**The proofs limit what results can do to a rating, but that it's the right rating is only tested.** They're for Text ids and any settings, and allow for the rounding of floats. They don't show that a call finishes without a panic. `stet prove` checks them.
 - Each result is counted once for each side, so total wins equal total losses.
 - A contestant who only won never loses strength, and one who only lost never gains any.
-- Results never take an uncertainty below `min_uncertainty`.
-- Results never take anyone below the lowest strength, and anyone who was set below it falls no further. They're lifted to at least that strength by a period that they play in or a survey that places them, unless they're fixed or only lost. That they stop at exactly that strength, and that the setting changes no other rating, is only tested.
-- A rating whose uncertainty is 0 is changed neither by results nor by absence.
-
-**Periods and absence**
-- A contestant's new rating depends only on their own results, the settings and the ratings held when the period began.
-- Playing never leaves anyone more uncertain than absence would have, and with no drift it never raises an uncertainty.
-- Absence never changes strength, and never lowers uncertainty. Unless the rating is fixed, it adds the drift, and stops at a newcomer's uncertainty. The arithmetic that adds the drift is only tested.
-
-**Surveys**
-- A survey changes only the ratings of the newcomers and provisional contestants in it, and adds just those newcomers to the ladder.
-- A survey never raises an uncertainty.
-- A survey that's refused changes nothing. Which ones are refused is only tested.
-
-**The ladder and its ranking**
-- Anyone who isn't on the ladder has a newcomer's rating, and is provisional.
-- Setting or removing one contestant's rating changes nobody else's.
-- A pairing's chance depends only on those two contestants' ratings. The formula is only tested.
-- The ranking lists everyone exactly once with their rating, and as provisional exactly when their uncertainty is over `provisional_above`.
-- Each listed cautious strength is the strength less `caution` uncertainties.
-- In each list, nobody at or below the lowest strength is ahead of someone above it. Those above it go by cautious strength and the rest by strength, highest first. With no lowest strength, all go by cautious strength. The order of ties is only tested.
-
-## What's only tested
-The prover can't follow `exp`, so no proof says how far results move a rating, or even that they do.
-- How far strength and uncertainty move: against Glickman's example, a plain solver, and simulated leagues, with fixed and with wandering strengths, in which at least 90% of the true strengths are within two uncertainties.
-- That those who play get the drift first, and are never listed as surer than it and their games allow.
-- That the ladder judges each contestant against the right opponents' ratings: against a plain model, under generated settings.
-- That a rating never moves past what all of its results show, given the opponents' starting ratings, unless it's being lifted to the lowest strength.
-- That a lowest strength holds contestants at exactly that strength and changes no other rating.
-- That an upset against a well-known opponent moves a rating most, for one game and for uncertainties up to 350. NOTES.md says where that stops.
-- That busy periods settle at the true odds, for two rivals and for camps of many sizes, with or without gaps between their meetings, and that equally well-known camps up to ± 110 never pass the odds that they scored. The camps of 1,000 were measured by hand.
-- How far a busy period is held back, that newcomers and those with five games or fewer aren't, and that one more win among like opponents never costs strength.
-- That a survey's search ends, and finds the likeliest strengths: on worked cases, generated results, and a million votes in six shapes, which are timed too.
-- A survey's uncertainties, the groups that it's refused with and the count that's left out: against a plain model. Among 200 simulated photos, at least 90% of the true strengths are within two uncertainties, also when they and their yardsticks are 300 above the newcomers' level. In generated batches of two or more, the uncertainties cover the level that their votes show, or else stay as they began.
-- That someone who met only yardsticks gets the same rating, to within 0.01, as if theirs were the survey's only results.
-- That entries who began level and met only the same yardsticks, as often, are in the order of their wins in each list of the ranking. That's with the default settings, and for uncertainties up to 350.
-- That the order of a period's or a survey's results doesn't change any rating.
-- The win probabilities, including that the two sides' add up to one.
-- That newcomers with the same points in a round robin tie exactly, in a period or in a survey, as do others in a period in the cases that NOTES.md gives.
-- The order of ties in the ranking, and that a saved ladder reads back exactly.
+- Results never take an uncertainty below `min_uncertainty`, and nothing but `set_rating` and `remove` changes a fixed rating.
+- Results never take anyone below the lowest strength, and anyone who was set below it falls no further. A period that they play in, or a survey that places them, lifts them to at least that strength, unless they're fixed or only lost.
+- After a period, a contestant's rating depends only on their own results, the settings and the ratings held when it began.
+- Playing in a period never leaves anyone more uncertain than absence would have. Neither a survey nor a period with no drift raises an uncertainty.
+- Absence never changes strength, and never lowers uncertainty. Unless the rating is fixed, it adds the drift, and stops at a newcomer's uncertainty.
+- A survey changes only the newcomers and provisional contestants in it, and adds just those newcomers to the ladder. One that's refused changes nothing.
+- Anyone who isn't on the ladder has a newcomer's rating, and is provisional. Setting or removing a rating changes nobody else's, and a pairing's chance depends only on those two ratings.
+- The ranking lists everyone exactly once, with their rating and cautious strength, and as provisional exactly when their uncertainty is over `provisional_above`. Each list is in the order that's given above.
 
 That every strength is finite and every uncertainty is in range is checked as the program runs.
+
+## What's only tested
+The prover can't follow `exp`, so no proof says how far results move a rating, or even that they do. `stet test --scripts` runs the tests.
+- **How far a period moves a rating** is compared with Glickman's example, plain models and simulated leagues. That covers adding the drift, using the right opponents' ratings, and holding back busy players. Other tests show that a rating never moves past what its results show, except to the lowest strength, that an upset against a well-known opponent moves it most, and that rivals and camps settle at their true odds.
+- **A survey's strengths, uncertainties and refusals,** and the count that it leaves out, are compared with a plain model and simulated photos. That its search ends is tested on up to a million votes. Someone who met only yardsticks is tested to get the same rating, to within 0.01, as if theirs were the only results, and to be ranked by their wins among like entries.
+- **A lowest strength** is tested to hold contestants at exactly that strength, and to change no other rating in that period or survey.
+- **The rest** is only tested too: the win probabilities and that they add up to one, that the order of results changes no rating, who ties and in what order, and that a saved ladder reads back exactly.

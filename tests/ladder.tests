@@ -20,6 +20,14 @@ test "one win moves two newcomers apart, and makes both more certain" {
   expect ladder.win_probability(:ann, :bo) > ladder.win_probability(:ann, :cy) > 0.5
 }
 
+test "the week in README.md gives the odds and the ranking that it shows" {
+  ladder = ladder_after([[(:ann, :beat, :bo), (:cy, :lost_to, :ann), (:bo, :drew_with, :cy)]])
+  expect ladder.win_probability(:ann, :bo).to_fixed(2) == "0.81"
+  expect ladder.ranking().established.is_empty()
+  first = ladder.ranking().provisional[0]
+  expect first.contestant == :ann and first.rating.strength.to_fixed(0) == "1756"
+}
+
 test "a period that's rated twice counts twice" {
   win: Results = [(:ann, :beat, :bo)]
   expect is_about(ladder_after([win]).rating(:ann), 1663.845, 294.555)

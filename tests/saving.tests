@@ -22,7 +22,8 @@ test "a saved ladder keeps the drift that it was saved with" {
 test "a ladder reads back exactly" (settings: Settings, entries: List<(Int, Rating)>) {
   var ladder = Ladder<Int>.new(settings)
   for (id, rating) in entries { ladder.set_rating(id, rating) }
-  loaded = json.decode<Ladder<Int>>(json.encode(ladder))
+  text = json.encode(ladder)
+  loaded = each(json.decode<Ladder<Int>>(text), json.decode_strict<Ladder<Int>>(text))
   expect loaded.settings == settings and loaded.contestants() == ladder.contestants()
   expect ladder.contestants().all(id => loaded.rating(id) == ladder.rating(id))
 }
