@@ -148,7 +148,7 @@ That every strength is finite and every uncertainty is in range is checked as th
 
 ## What's only tested
 The prover can't follow `exp`, so no proof says how far results move a rating, or even that they do. `stet test --scripts` runs the tests.
-- **How far a period moves a rating** is compared with Glickman's example, plain models and simulated leagues. That covers adding the drift, using the right opponents' ratings, and holding back busy players. Other tests show that a rating never moves past what its results show, except to the lowest strength, that an upset against a well-known opponent moves it most, and that rivals and camps settle at their true odds.
+- **How far a period moves a rating** is compared with Glickman's example, plain models and simulated leagues. That covers adding the drift, using the right opponents' ratings, and holding back busy players. Other tests show that a rating never moves past what its results show, except to the lowest strength, that an upset against a well-known opponent moves it most (for one game, and uncertainties up to 350), and that rivals and camps settle at their true odds.
 - **A survey's strengths, uncertainties and refusals,** and the count that it leaves out, are compared with a plain model and simulated photos. That its search ends is tested on up to a million votes. Someone who met only yardsticks is tested to get the same rating, to within 0.01, as if theirs were the only results, and to be ranked by their wins among like entries.
 - **A lowest strength** is tested to hold contestants at exactly that strength, and to change no other rating in that period or survey.
 - **The rest** is only tested too: the win probabilities and that they add up to one, that the order of results changes no rating, who ties and in what order, and that a saved ladder reads back exactly.

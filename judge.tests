@@ -1,3 +1,5 @@
+// Tests `judged`, and through it evidence.stet and busy.stet, which one plain model checks
+// together.
 import math { pi }
 import ./evidence { shown_shift }
 
